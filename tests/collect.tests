@@ -1,0 +1,26 @@
+import lazy
+import ./helpers { Stalled, count_up, retry, watch }
+
+test "collect gives every item, in order" (items: List<Text>) {
+  var source = watch(items)
+  expect lazy.collect(() => source.next()) == items
+}
+
+test "collect reads an endless source only up to its limit" {
+  limit = each(0..4)
+  var last = 0
+  expect lazy.collect(() => count_up(edit last), limit) == [1, 2, 3][..limit]
+  expect last == limit
+}
+
+test "collect passes a failure on" {
+  var source = watch<Int>([1, 2], stalls: [false, true])
+  expect lazy.collect(() => source.next()) fails Stalled {}
+}
+
+test "collect_into resumes after a failure" (items: List<Int>, stalls: List<Bool>, limit: u8) {
+  var source = watch(items, stalls), collected = List<Int>()
+  retry(() => lazy.collect_into(edit collected, () => source.next(), Int(limit)))
+  expect collected == items.first_items(limit)
+  expect source.answers() == min(Int(limit), items.size + 1)
+}
