@@ -14,6 +14,11 @@ pub module
 
 must only panic explicitly
 
+part adaptors/chunks
+
+// A number of items that can't be zero, such as the size of a chunk.
+pub type Length = Int where it >= 1
+
 // Returns a source's items, or only the first `limit` of them, without reading any further. If
 // `pull` fails, the items so far are dropped, so use `collect_into` if you mean to resume.
 pub fn collect<T, E>(pull: fn() -> T? fails E, limit: Size? = none) -> List<T> fails E {
