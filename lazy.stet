@@ -14,7 +14,7 @@ pub module
 
 must only panic explicitly
 
-part adaptors/chunks
+part adaptors/chunks, adaptors/windows
 
 // A number of items that can't be zero, such as the size of a chunk.
 pub type Length = Int where it >= 1
