@@ -15,7 +15,7 @@ pub module
 must only panic explicitly
 
 part adaptors/chunks, adaptors/windows
-part adaptors/intake, adaptors/groups
+part adaptors/intake, adaptors/groups, adaptors/split
 
 // A number of items that can't be zero, such as the size of a chunk.
 pub type Length = Int where it >= 1
@@ -35,5 +35,14 @@ pub fn collect_into<T, E>(edit items: List<T>, pull: fn() -> T? fails E, limit: 
   while limit is not some(most) or items.size < most {
     item = pull() else return
     items.push(item)
+  }
+}
+
+// Returns the next item that passes a test, and drops those before it. Use it to leave out empty
+// pieces or a short last chunk. It has nowhere to keep an item, so `is_wanted` can't fail.
+pub fn next_where<T, E>(pull: fn() -> T? fails E, is_wanted: fn(T) -> Bool) -> T? fails E {
+  loop {
+    item = try pull()
+    if is_wanted(item) { return some(item) }
   }
 }
