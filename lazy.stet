@@ -14,7 +14,7 @@ pub module
 
 must only panic explicitly
 
-part adaptors/chunks, adaptors/windows
+part adaptors/chunks, adaptors/windows, adaptors/interleave
 part adaptors/intake, adaptors/groups, adaptors/split, adaptors/scan
 
 // A number of items that can't be zero, such as the size of a chunk.
