@@ -15,7 +15,7 @@ pub module
 must only panic explicitly
 
 part adaptors/chunks, adaptors/windows, adaptors/interleave
-part adaptors/intake, adaptors/groups, adaptors/split, adaptors/scan
+part adaptors/intake, adaptors/groups, adaptors/split, adaptors/scan, adaptors/zip
 
 // A number of items that can't be zero, such as the size of a chunk.
 pub type Length = Int where it >= 1
