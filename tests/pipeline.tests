@@ -1,0 +1,64 @@
+// Adaptors stacked on each other.
+import lazy { Chunks, Groups, Scan, Windows }
+import ./helpers { Stalled, Watched, watch }
+
+// Sums each pair of samples, gathers the runs of odd or even sums, and totals how much each run's
+// length differs from the one before.
+data Pipeline {
+  samples: Watched<u8>,
+  pairs: Chunks<u8> = Chunks(2),
+  runs: Groups<Int, Int> = Groups(),
+  neighbours: Windows<Int> = Windows(2),
+  total: Scan<Int, Int> = Scan(0),
+}
+
+fn Pipeline.next(edit self) -> Int? {
+  @total.next(
+    () => @neighbours.next_with(
+      () => @runs
+        .next(() => @pairs.next(() => @samples.next()).map(pair => pair.sum(Int)), sum => sum % 2)
+        .map(run => run.items.size),
+      sizes => (sizes[1] - sizes[0]).abs(),
+    ),
+    (total, change) => total + change,
+  )
+}
+
+fn with_lists(samples: [u8]) -> List<Int> {
+  sums = samples.chunks(2).map(pair => pair.sum(Int))
+  sizes = sums.chunks_by(sum => sum % 2).map(run => run.size)
+  var totals = List<Int>(), total = 0
+  for at in 1..sizes.size {
+    total += (sizes[at] - sizes[at - 1]).abs()
+    totals.push(total)
+  }
+
+  totals
+}
+
+test "a pipeline can be paused at any stall, and resumed from a copy" (
+  samples: List<u8>,
+  stalls: List<Bool>,
+) {
+  expected = with_lists(samples)
+  var pipeline = Pipeline { samples: watch(samples, stalls) }, found = List<Int>()
+  loop {
+    lazy.collect_into(edit found, () => pipeline.next()) catch Stalled {
+      // Running the original on mustn't disturb the copy.
+      saved = copy pipeline
+      _ = pipeline.next() catch Stalled { none }
+      pipeline = saved
+      continue
+    }
+
+    break
+  }
+
+  expect found == expected
+}
+
+test "a pipeline reads only what its first answer needs" {
+  var pipeline = Pipeline { samples: watch([1, 0, 3, 0, 2, 2, 5, 0, 9, 9, 9]) }
+  expect pipeline.next() == 1
+  expect pipeline.samples.answers() == 8
+}
