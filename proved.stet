@@ -1,0 +1,2 @@
+// Gathers the laws, so that they're proved with the package. Users can't import them.
+import ./laws/chunks
