@@ -1,2 +1,3 @@
 // Gathers the laws, so that they're proved with the package. Users can't import them.
 import ./laws/chunks
+import ./laws/windows

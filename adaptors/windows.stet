@@ -42,6 +42,8 @@ pub fn Windows.next_with<T, R: Owned, E>(
 // Reads until the window is full. Returns false if the source ends first.
 fn Windows.fill<T, E>(edit self, pull: fn() -> T? fails E) -> Bool fails E {
   while @held.size - @start < @size {
+    decreases @to_skip + @size - (@held.size - @start) + if @has_ended { 0 } else { 1 }
+
     if @has_ended { return false }
     match pull() {
       none => @has_ended = true
