@@ -1,3 +1,4 @@
 // Gathers the laws, so that they're proved with the package. Users can't import them.
 import ./laws/chunks
 import ./laws/windows
+import ./laws/groups

@@ -1,6 +1,8 @@
 // The source that the laws are proved for. An adaptor sees nothing of a source but its answers, and
 // a tape can give any finite run of items, with failures anywhere among them.
 
+import ../lazy { Intake }
+
 pub data Stalled {}
 
 // The tag is an item's key, and marks a separator if it's 0.
@@ -39,4 +41,17 @@ pub spec fn Tape.agrees(self, has_ended: Bool) -> Bool {
 // The tape is a later state of `before`.
 pub spec fn Tape.follows(self, before: Tape) -> Bool {
   @items == before.items and @at >= before.at and @stalls.plan.size <= before.stalls.plan.size
+}
+
+// The intake has been reading this tape, so an item that's waiting there is the last one pulled.
+pub spec fn Tape.feeds(self, intake: Intake<Item>) -> Bool {
+  @agrees(intake.has_ended)
+    and if intake.waiting is some(item) {
+      not intake.has_ended and @at > 0 and item == @items[@at - 1]
+    }
+}
+
+// How many items have got past the intake.
+pub spec fn Tape.used(self, intake: Intake<Item>) -> Int {
+  if intake.waiting is none { @at } else { @at - 1 }
 }
