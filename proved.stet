@@ -2,3 +2,4 @@
 import ./laws/chunks
 import ./laws/windows
 import ./laws/groups
+import ./laws/split

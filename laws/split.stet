@@ -1,0 +1,94 @@
+import ../lazy { Split }
+import ./tape { Item, Stalled, Stalls, Tape }
+
+// The list version: the pieces, starting at `from`. Past the end, there are none.
+spec fn pieces_from(items: [Item], from: Int) -> [[Item]] {
+  require from >= 0
+
+  if from > items.size { [] } else { items[from..].split_where(item => item.tag == 0) }
+}
+
+// Where the coming piece begins on the tape. After the last piece, that's one past the end.
+spec fn position(split: Split<Item>, tape: Tape) -> Int {
+  if split.piece is some(piece) { tape.used(split.intake) - piece.size } else { tape.at + 1 }
+}
+
+// What's true between requests, and between the pulls of one. It holds the open piece, at most one
+// item more, and nothing else.
+spec fn is_between(split: Split<Item>, tape: Tape) -> Bool {
+  from = position(split, tape)
+  tape.feeds(split.intake) and from >= 0 and match split.piece {
+    some(piece) => piece == tape.items[from..from + piece.size] and piece.all(item => item.tag != 0)
+    none => split.intake.has_ended
+  }
+}
+
+pub fn request(edit split: Split<Item>, edit tape: Tape, edit stalls: Stalls) -> List<Item>?
+    fails Stalled {
+  spec from = old position(split, tape)
+  spec items = old tape.items
+
+  proved require is_between(split, tape)
+  claim is_between(split, tape) and tape.follows(old tape)
+
+  // A failure is the source's or the test's, and loses nothing.
+  claim if fails {
+    tape.stalls.plan.size + stalls.plan.size < old (tape.stalls.plan.size + stalls.plan.size)
+      and position(split, tape) == from
+  }
+
+  claim if succeeds and result is none { from > items.size }
+  claim if succeeds and result is some(piece) {
+    end = from + piece.size
+    end <= items.size
+      and piece == items[from..end]
+      and piece.all(item => item.tag != 0)
+      and (end == items.size or items[end].tag == 0)
+      and position(split, tape) == end + 1
+  }
+
+  // Nothing is pulled past the piece's separator.
+  claim if succeeds and result is some(piece) { tape.at + tape.ends == from + piece.size + 1 }
+
+  split.next(
+    () => {
+      invariant is_between(split, tape) and position(split, tape) == from
+      invariant tape.follows(old tape) and stalls.plan.size <= old stalls.plan.size
+
+      tape.step()
+    },
+    item => {
+      stalls.pass()
+      item.tag == 0
+    },
+  )
+}
+
+// Collecting the pieces, and asking again after each failure, gives the list version.
+pub fn collect_all(
+  items: List<Item>,
+  source_stalls: Stalls,
+  test_stalls: Stalls,
+) -> List<List<Item>> {
+  claim result == items.split_where(item => item.tag == 0)
+
+  var tape = Tape { items, stalls: source_stalls }, stalls = test_stalls
+  var split = Split<Item>(), found = List<List<Item>>()
+  loop {
+    invariant is_between(split, tape) and tape.items == items
+    invariant found + pieces_from(items, position(split, tape)) == pieces_from(items, 0)
+
+    spec from = position(split, tape)
+    next = request(edit split, edit tape, edit stalls) catch Stalled { continue }
+    piece = next else return found
+    proof first_piece(items, from, from + piece.size)
+    found.push(piece)
+  }
+}
+
+proof fn first_piece(items: [Item], from: Int, end: Int) {
+  require 0 <= from <= end <= items.size
+  require every at in from..end { items[at].tag != 0 }
+  require end == items.size or items[end].tag == 0
+  claim pieces_from(items, from) == [items[from..end]] + pieces_from(items, end + 1)
+}
