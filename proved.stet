@@ -3,3 +3,4 @@ import ./laws/chunks
 import ./laws/windows
 import ./laws/groups
 import ./laws/split
+import ./laws/scan
