@@ -4,3 +4,4 @@ import ./laws/windows
 import ./laws/groups
 import ./laws/split
 import ./laws/scan
+import ./laws/zip

@@ -1,0 +1,75 @@
+import ../lazy { UnequalLengths, Zip }
+import ./tape { Item, Stalled, Stalls, Tape }
+
+// What's true between requests. It holds at most one item from each side.
+spec fn is_between(zip: Zip<Item, Item>, left: Tape, right: Tape) -> Bool {
+  left.feeds(zip.left)
+    and right.feeds(zip.right)
+    and left.used(zip.left) == zip.paired
+    and right.used(zip.right) == zip.paired
+}
+
+pub fn request(edit zip: Zip<Item, Item>, edit left: Tape, edit right: Tape) -> (Item, Item)?
+    fails Stalled | UnequalLengths {
+  spec paired = old zip.paired
+  spec has_left = paired < old left.items.size
+  spec has_right = paired < old right.items.size
+
+  proved require is_between(zip, left, right)
+  claim is_between(zip, left, right) and left.follows(old left) and right.follows(old right)
+
+  // Neither source is asked for more than this pair needs.
+  claim left.at + left.ends <= paired + 1 and right.at + right.ends <= paired + 1
+
+  claim if fails { zip.paired == paired }
+  claim if fails Stalled(_) {
+    left.stalls.plan.size + right.stalls.plan.size
+      < old (left.stalls.plan.size + right.stalls.plan.size)
+  }
+
+  // A mismatch is only reported on reaching it.
+  claim if fails UnequalLengths(mismatch) {
+    has_left != has_right and mismatch.paired == paired and (mismatch.shorter is :left) == has_right
+  }
+
+  claim if succeeds and result is none { not has_left and not has_right }
+  claim if succeeds and result is some(pair) {
+    has_left
+      and has_right
+      and pair == (left.items[paired], right.items[paired])
+      and zip.paired == paired + 1
+  }
+
+  zip.next(() => left.step(), () => right.step())
+}
+
+// Collecting the pairs, and asking again after each stall, gives all that there are, and then a
+// mismatch exactly if the lengths differ.
+pub fn collect_all(
+  lefts: List<Item>,
+  rights: List<Item>,
+  left_stalls: Stalls,
+  right_stalls: Stalls,
+) -> (List<(Item, Item)>, UnequalLengths?) {
+  claim result.0.size == min(lefts.size, rights.size)
+  claim every at, pair in result.0 { pair == (lefts[at], rights[at]) }
+  claim (result.1 is none) == (lefts.size == rights.size)
+
+  var left = Tape { items: lefts, stalls: left_stalls }
+  var right = Tape { items: rights, stalls: right_stalls }
+  var zip = Zip<Item, Item>(), found = List<(Item, Item)>()
+  loop {
+    invariant is_between(zip, left, right) and left.items == lefts and right.items == rights
+    invariant found.size == zip.paired
+      and every at, pair in found { pair == (lefts[at], rights[at]) }
+
+    next = request(edit zip, edit left, edit right) catch problem {
+      match problem {
+        Stalled(_) => continue
+        UnequalLengths(mismatch) => return (found, mismatch)
+      }
+    }
+
+    found.push(next else return (found, none))
+  }
+}
