@@ -5,3 +5,4 @@ import ./laws/groups
 import ./laws/split
 import ./laws/scan
 import ./laws/zip
+import ./laws/interleave

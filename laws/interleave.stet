@@ -1,0 +1,70 @@
+import ../lazy { Interleave }
+import ./tape { Item, Stalled, Stalls, Tape }
+
+// The list version: the first list gives an item and goes to the back, or drops out if it's empty.
+pub spec fn interleaved(lists: [[Item]]) -> [Item] {
+  decreases lists.size + lists.sum(list => list.size)
+
+  first = lists.first() else return []
+  if first.size == 0 { return interleaved(lists[1..]) }
+  [first[0]] + interleaved(lists[1..] + [first[1..]])
+}
+
+// What's left of the tapes that have a turn, in the order of their turns.
+spec fn queued(turns: [Size], tapes: [Tape]) -> [[Item]] {
+  turns.map(number => if number < tapes.size { tapes[number].rest() } else { [] })
+}
+
+spec fn order(interleave: Interleave) -> [Size] { interleave.turns.into_list() }
+
+// What's true between requests, and between the pulls of one. Only a tape that hasn't reported its
+// end has a turn, and it has only one.
+spec fn is_between(turns: [Size], tapes: [Tape]) -> Bool {
+  (every number in turns { number < tapes.size and tapes[number].ends == 0 })
+    and (every tape in tapes { tape.ends <= 1 })
+    and every i in 0..turns.size {
+      every j in 0..i { turns[i] != turns[j] }
+    }
+}
+
+spec fn to_come(interleave: Interleave, tapes: [Tape]) -> [Item] {
+  interleaved(queued(order(interleave), tapes))
+}
+
+spec fn pulled(tapes: [Tape]) -> Int { tapes.sum(tape => tape.at) }
+
+pub fn request(edit interleave: Interleave, edit tapes: List<Tape>) -> Item? fails Stalled {
+  spec expected = old to_come(interleave, tapes)
+
+  proved require is_between(order(interleave), tapes)
+  claim is_between(order(interleave), tapes)
+  claim if fails { to_come(interleave, tapes) == expected }
+  claim if succeeds and result is none { expected == [] }
+  claim if succeeds and result is some(item) { expected == [item] + to_come(interleave, tapes) }
+
+  // The only item that's pulled is the one that's returned.
+  claim pulled(tapes) == old pulled(tapes) + if succeeds and result is not none { 1 } else { 0 }
+
+  interleave.next(number => {
+    invariant is_between(order(interleave), tapes) and to_come(interleave, tapes) == expected
+    invariant pulled(tapes) == old pulled(tapes)
+
+    tapes[number].step()
+  })
+}
+
+// Collecting the items, and asking again after each failure, gives the list version.
+pub fn collect_all(sources: [(List<Item>, Stalls)]) -> List<Item> {
+  claim result == interleaved(sources.map(source => source.0))
+
+  var tapes = sources.map(source => Tape { items: source.0, stalls: source.1 })
+  var interleave = Interleave(sources.size), found = List<Item>()
+  prove queued(order(interleave), tapes) == sources.map(source => source.0)
+  loop {
+    invariant is_between(order(interleave), tapes)
+    invariant found + to_come(interleave, tapes) == interleaved(sources.map(source => source.0))
+
+    next = request(edit interleave, edit tapes) catch Stalled { continue }
+    found.push(next else return found)
+  }
+}
