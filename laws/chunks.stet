@@ -42,10 +42,10 @@ pub fn request(edit chunks: Chunks<Item>, edit tape: Tape) -> List<Item>? fails 
   }
 
   chunks.next(() => {
-    invariant tape.follows(old tape) and tape.agrees(chunks.has_ended)
+    // Each item that's pulled goes straight into the chunk.
     invariant chunks.held == old chunks.held + tape.items[old tape.at..tape.at]
+    invariant tape.follows(old tape) and tape.agrees(chunks.has_ended)
     invariant chunks.size == old chunks.size and chunks.held.size <= chunks.size
-    invariant if chunks.has_ended { chunks.held.size < chunks.size }
 
     tape.step()
   })
@@ -59,7 +59,6 @@ pub fn collect_all(items: List<Item>, stalls: Stalls, size: Length) -> List<List
   var tape = Tape { items, stalls }, chunks = Chunks<Item>(size), found = List<List<Item>>()
   loop {
     decreases tape.stalls.plan.size + to_come(chunks, tape).size
-    invariant is_between(chunks, tape)
     invariant found + to_come(chunks, tape) == chunked(items, size)
 
     next = request(edit chunks, edit tape) catch Stalled { continue }

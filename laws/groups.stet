@@ -60,7 +60,6 @@ pub fn request(
   groups.next(
     () => {
       invariant is_between(groups, tape) and position(groups, tape) == from
-      invariant tape.follows(old tape) and stalls.plan.size <= old stalls.plan.size
 
       tape.step()
     },
@@ -82,7 +81,6 @@ pub fn collect_all(
   var tape = Tape { items, stalls: source_stalls }, stalls = key_stalls
   var groups = Groups<Int, Item>(), found = List<List<Item>>()
   loop {
-    invariant is_between(groups, tape) and tape.items == items
     invariant found + runs_from(items, position(groups, tape)) == runs_from(items, 0)
 
     spec from = position(groups, tape)

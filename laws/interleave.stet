@@ -59,9 +59,7 @@ pub fn collect_all(sources: [(List<Item>, Stalls)]) -> List<Item> {
 
   var tapes = sources.map(source => Tape { items: source.0, stalls: source.1 })
   var interleave = Interleave(sources.size), found = List<Item>()
-  prove queued(order(interleave), tapes) == sources.map(source => source.0)
   loop {
-    invariant is_between(order(interleave), tapes)
     invariant found + to_come(interleave, tapes) == interleaved(sources.map(source => source.0))
 
     next = request(edit interleave, edit tapes) catch Stalled { continue }

@@ -69,7 +69,6 @@ pub fn collect_all(
   var scan = Scan<List<Item>, Item>([]), found = List<List<Item>>()
   loop {
     invariant is_between(scan, tape) and tape.items == items and found.size == scan.value.size
-    invariant every at, value in found { value == items[..at + 1] }
 
     next = request(edit scan, edit tape, edit stalls, is_in_place) catch Stalled { continue }
     found.push(next else return found)

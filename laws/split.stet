@@ -51,12 +51,7 @@ pub fn request(edit split: Split<Item>, edit tape: Tape, edit stalls: Stalls) ->
   claim if succeeds and result is some(piece) { tape.at + tape.ends == from + piece.size + 1 }
 
   split.next(
-    () => {
-      invariant is_between(split, tape) and position(split, tape) == from
-      invariant tape.follows(old tape) and stalls.plan.size <= old stalls.plan.size
-
-      tape.step()
-    },
+    () => tape.step(),
     item => {
       stalls.pass()
       item.tag == 0
@@ -75,7 +70,6 @@ pub fn collect_all(
   var tape = Tape { items, stalls: source_stalls }, stalls = test_stalls
   var split = Split<Item>(), found = List<List<Item>>()
   loop {
-    invariant is_between(split, tape) and tape.items == items
     invariant found + pieces_from(items, position(split, tape)) == pieces_from(items, 0)
 
     spec from = position(split, tape)

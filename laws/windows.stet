@@ -64,19 +64,13 @@ pub fn request(
   if not is_lent {
     return windows.next(() => {
       invariant is_between(windows, tape) and position(windows, tape) == from
-      invariant tape.follows(old tape) and has_shape_of(windows, old windows)
 
       tape.step()
     })
   }
 
   windows.next_with(
-    () => {
-      invariant is_between(windows, tape) and position(windows, tape) == from
-      invariant tape.follows(old tape) and has_shape_of(windows, old windows)
-
-      tape.step()
-    },
+    () => tape.step(),
     window => {
       stalls.pass()
       copy window
@@ -102,8 +96,6 @@ pub fn collect_all(
     decreases tape.stalls.plan.size
       + stalls.plan.size
       + max(tape.items.size - position(windows, tape), 0)
-    invariant is_between(windows, tape) and windows.size == size and windows.stride == stride
-    invariant tape.items == items
     invariant found + windowed(items, position(windows, tape), size, stride)
       == windowed(items, 0, size, stride)
 

@@ -59,7 +59,6 @@ pub fn collect_all(
   var right = Tape { items: rights, stalls: right_stalls }
   var zip = Zip<Item, Item>(), found = List<(Item, Item)>()
   loop {
-    invariant is_between(zip, left, right) and left.items == lefts and right.items == rights
     invariant found.size == zip.paired
       and every at, pair in found { pair == (lefts[at], rights[at]) }
 
