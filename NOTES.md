@@ -15,3 +15,12 @@
 5. A strict zip gives me every pair before a mismatch, reports the mismatch only on reaching it, and
    never lets sources of unequal length pass as finished.
 6. Memory follows the window, chunk or group in hand, however much has gone by.
+
+## Other rules
+- Zip asks its left source first. After a mismatch, every later request fails in the same way,
+  without reading.
+- In a zip of zips, a mismatch describes the zip that found it, and doesn't say which that was.
+- If a source fails during its turn in an interleave, it keeps the turn, and the others wait.
+- Items that a long stride skips are only pulled when the next window is asked for.
+- If a key, separator or combining function fails, it's given the same item on the next request.
+- A group's key is its first item's. A key that isn't equal to itself, such as NaN, groups nothing.

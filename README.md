@@ -1,3 +1,85 @@
 # lazy
 Adaptors that reshape a sequence while it's still being read. They work on any items, and read only
 as much input as the answer needs.
+
+Add the package with `stet add PATH_TO_THIS_FOLDER you/lazy`, and then:
+
+```stet
+import you/lazy { Chunks, Windows }
+
+// A source is a state and a function that steps it. It returns none at its end, if it has one.
+fn count_up(edit last: Int) -> Int? {
+  last += 1
+  last
+}
+
+fn main() {
+  var last = 0, pairs = Chunks<Int>(2), windows = Windows<List<Int>>(2)
+
+  // An adaptor's `next` steps a source too, so adaptors compose by nesting.
+  found = lazy.collect(() => windows.next(() => pairs.next(() => count_up(edit last))), limit: 2)
+  Console.print("{found}")  // [[[1, 2], [3, 4]], [[3, 4], [5, 6]]]
+  Console.print("{last}")  // 6
+}
+```
+
+An adaptor holds only data. You keep the source's state, and hand in its step, called `pull` below,
+with each request. That can be any closure, such as `() => words.next()` or
+`() => queue.pop_front()`. To change items on the way, write `() => words.next().map(f)`.
+demo/main.stet groups a log into sessions, and windows an endless signal.
+
+## The adaptors
+Each request returns none when there's no more output.
+
+| Make one | Ask it | For | It holds |
+|-|-|-|-|
+| `Chunks<T>(size)` | `next(pull)` | A list of `size` items. The last may be shorter, and none is empty | The chunk |
+| `Windows<T>(size, stride)` | `next(pull)` | A copy of each full window. The stride is 1 if it's left out, and may be more than the size | Under twice the window |
+| | `next_with(pull, summarize)` | What `summarize` makes of the window, which it borrows | |
+| `Groups<K, T>()` | `next(pull, key_of)` | A `Group { key, items }` of neighbours with equal keys | The group, and one item |
+| `Split<T>()` | `next(pull, is_separator)` | A list of the items before the next separator. Empty pieces are kept, so n separators give n + 1 pieces | The piece, and one item |
+| `Interleave(source_count)` | `next(number => …)` | An item from each source in turn, numbered from 0. One that ends drops out | A number for each source |
+| `Scan<V, T>(initial)` | `next(pull, combine)` | The running value after each item, which is also in `.value` | The value, and one item |
+| | `next_with(pull, update)` | What `update` returns, having edited the value in place | |
+| `Zip<A, B>()` | `next(pull_left, pull_right)` | A pair. Where only one source has ended, it fails with `UnequalLengths { shorter, paired }` | One item from each |
+
+- `lazy.collect(pull, limit)` makes a list of the output, or of its start if there's a limit.
+  `lazy.collect_into(edit list, pull, limit)` adds to a list of yours until it has `limit` items.
+- `lazy.next_where(pull, is_wanted)` skips output, such as empty pieces or a short last chunk.
+- `zip.into_unpaired()` returns the extra item that showed a mismatch. For three sources, zip a Zip
+  with the third.
+- A size or a stride below 1 panics. Test one that comes from outside with `lazy.Length.of(n)`.
+- Items may borrow, as a Str does, and only `Windows.next` needs to copy them. Keys, running values
+  and what `next_with` returns have to own their data. A `must finish` type can't be an item.
+
+## Pausing and failures
+To pause, stop asking. A copy of the adaptors and the source's state resumes from the same place.
+
+A source may fail, and so may a function that you hand to an adaptor. The failure reaches you, the
+adaptor keeps what it has read, and asking again carries on. If a source is broken for good, hand in
+`() => none` to get the unfinished chunk, group or piece. Two things aren't undone or kept: the edits
+that Scan's `update` made before it failed, and the list that `collect` was building. Use
+`collect_into` if you mean to resume.
+
+## What's proved
+The laws in laws/ run each adaptor on a source of any finite length, with failures at any of its
+steps, and in the key, separator, summary and combining functions.
+- If you ask again after each failure, each adaptor's output is exactly its list version's.
+- A chunk, a window or a running value is given without pulling past its last item, a piece without
+  pulling past its separator, and a group after one item more, which starts the next group.
+  Interleave pulls only the item that it returns. No adaptor asks a source again after its end.
+- Zip gives every pair, pulls nothing beyond the pair in hand, and reports a mismatch exactly when it
+  reaches one.
+- Between requests, no adaptor holds more items than the table says.
+
+The proofs use one item type, a record of two Ints, with one of them as the key or the separator's
+mark, and a scan that appends each item to a list. They cover the requests that return. That
+collecting always finishes is proved only for Chunks and Windows.
+
+## What's only tested
+- Other item types and functions, endless sources, stacked adaptors, and resuming from a copy.
+- `collect`, `collect_into`, `next_where` and `into_unpaired`.
+- That Interleave doesn't look for a source's end before its turn, and that a key or a separator is
+  worked out once for each item.
+- Scale: test/large.stet runs 20 million items through each adaptor, in pieces of 8 and of a million.
+  That took under 10 ns an item when it was timed. Memory in bytes was only measured by hand.

@@ -1,5 +1,5 @@
 import lazy { Group, Groups }
-import ./helpers { Stalls, count_up, retry, watch }
+import ./helpers { Stalled, Stalls, count_up, retry, watch }
 
 // With only three keys, neighbours often share one.
 type Level = info | warning | error
@@ -53,4 +53,10 @@ test "a key that isn't equal to itself puts each item in a group of its own" {
   var source = watch<Int>([1, 2]), groups = Groups<F64, Int>()
   found = lazy.collect(() => groups.next(() => source.next(), _ => 0.0 / 0.0))
   expect found.map(group => group.items) == [[1], [2]]
+}
+
+test "handing in an ended source flushes the open group" {
+  var source = watch<Int>([1, 2, 3], stalls: [false, false, true]), groups = Groups<Int, Int>()
+  expect groups.next(() => source.next(), _ => 0) fails Stalled {}
+  expect groups.next(() => none, _ => 0) == Group { key: 0, items: [1, 2] }
 }

@@ -1,5 +1,5 @@
 import lazy { Split }
-import ./helpers { Stalls, retry, watch }
+import ./helpers { Stalled, Stalls, retry, watch }
 
 fn split_at_zeros(items: [Int]) -> List<List<Int>> {
   var source = watch(copy items), split = Split<Int>()
@@ -55,4 +55,10 @@ test "next_where matches the list's filter" (items: List<u8>, stalls: List<Bool>
   var source = watch(items, stalls)
   found = lazy.collect(() => retry(() => lazy.next_where(() => source.next(), n => n % 2 == 0)))
   expect found == items.filter(n => n % 2 == 0)
+}
+
+test "handing in an ended source flushes the open piece" {
+  var source = watch<Int>([1, 2, 3], stalls: [false, false, true]), split = Split<Int>()
+  expect split.next(() => source.next(), n => n == 0) fails Stalled {}
+  expect split.next(() => none, n => n == 0) == [1, 2]
 }
