@@ -9,6 +9,13 @@ spec fn is_between(zip: Zip<Item, Item>, left: Tape, right: Tape) -> Bool {
     and right.used(zip.right) == zip.paired
 }
 
+// Both tapes have answered for the coming pair, and just one of them had an item.
+spec fn is_stuck(left: Tape, right: Tape, paired: Int) -> Bool {
+  left.at + left.ends == paired + 1
+    and right.at + right.ends == paired + 1
+    and left.ends != right.ends
+}
+
 pub fn request(edit zip: Zip<Item, Item>, edit left: Tape, edit right: Tape) -> (Item, Item)?
     fails Stalled | UnequalLengths {
   spec paired = old zip.paired
@@ -21,6 +28,9 @@ pub fn request(edit zip: Zip<Item, Item>, edit left: Tape, edit right: Tape) -> 
   // Neither source is asked for more than this pair needs.
   claim left.at + left.ends <= paired + 1 and right.at + right.ends <= paired + 1
 
+  // The right source isn't asked until the left one has answered for this pair.
+  claim if left.at + left.ends == paired { right == old right }
+
   claim if fails { zip.paired == paired }
   claim if fails Stalled(_) {
     left.stalls.plan.size + right.stalls.plan.size
@@ -30,6 +40,12 @@ pub fn request(edit zip: Zip<Item, Item>, edit left: Tape, edit right: Tape) -> 
   // A mismatch is only reported on reaching it.
   claim if fails UnequalLengths(mismatch) {
     has_left != has_right and mismatch.paired == paired and (mismatch.shorter is :left) == has_right
+  }
+
+  // It's only reported once both have answered, and then it's reported again without reading.
+  claim if fails UnequalLengths(_) { is_stuck(left, right, paired) }
+  claim if old is_stuck(left, right, paired) {
+    fails UnequalLengths(_) and left == old left and right == old right
   }
 
   claim if succeeds and result is none { not has_left and not has_right }

@@ -59,6 +59,17 @@ test "a mismatch is reported when it's reached, and from then on" (
   expect extra_number == numbers.get(paired) and extra_name == names.get(paired)
 }
 
+test "the left source is asked first, and the right one waits while it fails" {
+  var left = watch<Int>([1], stalls: [true]), right = watch<Int>([2], stalls: [true])
+  var zip = Zip<Int, Int>()
+  for left_answers in [0, 1] {
+    expect zip.next(() => left.next(), () => right.next()) fails Stalled {}
+    expect left.answers() == left_answers and right.answers() == 0
+  }
+
+  expect zip.next(() => left.next(), () => right.next()) == (1, 2)
+}
+
 test "an endless source is found to be longer" {
   var last = 0, names = watch<Text>(["only"]), zip = Zip<Int, Text>()
   expect lazy.collect(
