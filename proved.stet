@@ -2,6 +2,7 @@
 import ./laws/chunks
 import ./laws/windows
 import ./laws/groups
+import ./laws/group_keys
 import ./laws/split
 import ./laws/scan
 import ./laws/zip

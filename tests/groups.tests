@@ -49,6 +49,13 @@ test "the item that closes a group of an endless source opens the next" {
   expect groups.next(() => count_up(edit last), n => n / 3) == Group { key: 1, items: [3, 4, 5] }
 }
 
+test "a group keeps its first item's key, and not a later one that's equal to it" {
+  var source = watch<F64>([0.0, -0.0, 1.0, -0.0, 0.0]), groups = Groups<F64, F64>()
+  found = lazy.collect(() => groups.next(() => source.next(), n => n))
+  expect found.map(group => group.items.size) == [2, 1, 2]
+  expect found.map(group => group.key.bits()) == [0.0, 1.0, -0.0].map(key => key.bits())
+}
+
 test "a key that isn't equal to itself puts each item in a group of its own" {
   var source = watch<Int>([1, 2]), groups = Groups<F64, Int>()
   found = lazy.collect(() => groups.next(() => source.next(), _ => 0.0 / 0.0))
