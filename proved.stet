@@ -7,3 +7,4 @@ import ./laws/split
 import ./laws/scan
 import ./laws/zip
 import ./laws/interleave
+import ./laws/collect
