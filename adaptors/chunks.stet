@@ -12,6 +12,8 @@ pub fn Chunks.new(size: Length) -> Chunks<T> { Chunks { size } }
 // Returns the next chunk as soon as it's full, without looking past its last item.
 pub fn Chunks.next<T, E>(edit self, pull: fn() -> T? fails E) -> List<T>? fails E {
   while not @has_ended and @held.size < @size {
+    decreases @size - @held.size + if @has_ended { 0 } else { 1 }
+
     if pull() is some(item) { @held.push(item) } else { @has_ended = true }
   }
 

@@ -21,6 +21,7 @@ spec fn to_come(chunks: Chunks<Item>, tape: Tape) -> [[Item]] {
 
 pub fn request(edit chunks: Chunks<Item>, edit tape: Tape) -> List<Item>? fails Stalled {
   proved require is_between(chunks, tape)
+  claim terminates
   claim is_between(chunks, tape) and tape.follows(old tape) and chunks.size == old chunks.size
 
   // A failure is the source's, and loses nothing.
@@ -58,10 +59,17 @@ pub fn collect_all(items: List<Item>, stalls: Stalls, size: Length) -> List<List
 
   var tape = Tape { items, stalls }, chunks = Chunks<Item>(size), found = List<List<Item>>()
   loop {
-    decreases tape.stalls.plan.size + to_come(chunks, tape).size
+    decreases tape.stalls.plan.size
     invariant found + to_come(chunks, tape) == chunked(items, size)
 
-    next = request(edit chunks, edit tape) catch Stalled { continue }
-    found.push(next else return found)
+    lazy.collect_into(edit found, () => {
+      invariant found + to_come(chunks, tape) == chunked(items, size)
+
+      request(edit chunks, edit tape)
+    }) catch Stalled {
+      continue
+    }
+
+    return found
   }
 }

@@ -31,6 +31,10 @@ spec fn has_shape_of(windows: Windows<Item>, before: Windows<Item>) -> Bool {
   windows.size == before.size and windows.stride == before.stride
 }
 
+spec fn to_come(windows: Windows<Item>, tape: Tape) -> [[Item]] {
+  windowed(tape.items, max(position(windows, tape), 0), windows.size, windows.stride)
+}
+
 // Asks by `next_with` if `is_lent`, and otherwise by `next`.
 pub fn request(
   edit windows: Windows<Item>,
@@ -41,6 +45,7 @@ pub fn request(
   spec from = old position(windows, tape)
 
   proved require is_between(windows, tape)
+  claim terminates
   claim is_between(windows, tape) and tape.follows(old tape) and has_shape_of(windows, old windows)
   claim windows.held.size < 2 * windows.size
   claim stalls.plan.size <= old stalls.plan.size
@@ -93,13 +98,22 @@ pub fn collect_all(
   var tape = Tape { items, stalls: source_stalls }, stalls = summary_stalls
   var windows = Windows<Item>(size, stride), found = List<List<Item>>()
   loop {
-    decreases tape.stalls.plan.size
-      + stalls.plan.size
-      + max(tape.items.size - position(windows, tape), 0)
-    invariant found + windowed(items, position(windows, tape), size, stride)
-      == windowed(items, 0, size, stride)
+    decreases tape.stalls.plan.size + stalls.plan.size
+    invariant found + to_come(windows, tape) == windowed(items, 0, size, stride)
 
-    next = request(edit windows, edit tape, edit stalls, is_lent) catch Stalled { continue }
-    found.push(next else return found)
+    // A closure can't say `decreases`, so this counts down to show that collect_into's loop ends.
+    var most_left = items.size
+    lazy.collect_into(edit found, () => {
+      invariant most_left >= max(items.size - position(windows, tape), 0)
+      invariant found + to_come(windows, tape) == windowed(items, 0, size, stride)
+
+      next = request(edit windows, edit tape, edit stalls, is_lent)
+      most_left -= 1
+      next
+    }) catch Stalled {
+      continue
+    }
+
+    return found
   }
 }
