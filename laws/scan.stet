@@ -18,7 +18,9 @@ pub fn request(
   spec done = old scan.value.size
 
   proved require is_between(scan, tape)
+  claim terminates
   claim is_between(scan, tape) and tape.follows(old tape)
+  claim stalls.plan.size <= old stalls.plan.size
 
   // A failure is the source's or the fold's, and loses nothing.
   claim if fails {
@@ -64,13 +66,23 @@ pub fn collect_all(
   is_in_place: Bool,
 ) -> List<List<Item>> {
   claim result.size == items.size and every at, value in result { value == items[..at + 1] }
+  claim terminates
 
   var tape = Tape { items, stalls: source_stalls }, stalls = fold_stalls
   var scan = Scan<List<Item>, Item>([]), found = List<List<Item>>()
   loop {
+    decreases tape.stalls.plan.size + stalls.plan.size
     invariant is_between(scan, tape) and tape.items == items and found.size == scan.value.size
 
-    next = request(edit scan, edit tape, edit stalls, is_in_place) catch Stalled { continue }
-    found.push(next else return found)
+    lazy.collect_into(edit found, () => {
+      invariant is_between(scan, tape) and tape.items == items and found.size == scan.value.size
+      invariant every at, value in found { value == items[..at + 1] }
+
+      request(edit scan, edit tape, edit stalls, is_in_place)
+    }) catch Stalled {
+      continue
+    }
+
+    return found
   }
 }

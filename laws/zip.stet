@@ -23,6 +23,7 @@ pub fn request(edit zip: Zip<Item, Item>, edit left: Tape, edit right: Tape) -> 
   spec has_right = paired < old right.items.size
 
   proved require is_between(zip, left, right)
+  claim terminates
   claim is_between(zip, left, right) and left.follows(old left) and right.follows(old right)
 
   // Neither source is asked for more than this pair needs.
@@ -70,21 +71,28 @@ pub fn collect_all(
   claim result.0.size == min(lefts.size, rights.size)
   claim every at, pair in result.0 { pair == (lefts[at], rights[at]) }
   claim (result.1 is none) == (lefts.size == rights.size)
+  claim terminates
 
   var left = Tape { items: lefts, stalls: left_stalls }
   var right = Tape { items: rights, stalls: right_stalls }
   var zip = Zip<Item, Item>(), found = List<(Item, Item)>()
   loop {
+    decreases left.stalls.plan.size + right.stalls.plan.size
     invariant found.size == zip.paired
       and every at, pair in found { pair == (lefts[at], rights[at]) }
 
-    next = request(edit zip, edit left, edit right) catch problem {
+    lazy.collect_into(edit found, () => {
+      invariant found.size == zip.paired
+        and every at, pair in found { pair == (lefts[at], rights[at]) }
+
+      request(edit zip, edit left, edit right)
+    }) catch problem {
       match problem {
         Stalled(_) => continue
         UnequalLengths(mismatch) => return (found, mismatch)
       }
     }
 
-    found.push(next else return (found, none))
+    return (found, none)
   }
 }
