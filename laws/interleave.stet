@@ -33,12 +33,19 @@ spec fn to_come(interleave: Interleave, tapes: [Tape]) -> [Item] {
 
 spec fn pulled(tapes: [Tape]) -> Int { tapes.sum(tape => tape.at) }
 
+spec fn stalls_left(tapes: [Tape]) -> Int { tapes.sum(tape => tape.stalls.plan.size) }
+
 pub fn request(edit interleave: Interleave, edit tapes: List<Tape>) -> Item? fails Stalled {
   spec expected = old to_come(interleave, tapes)
 
   proved require is_between(order(interleave), tapes)
+  claim terminates
   claim is_between(order(interleave), tapes)
+
+  // A failure is a source's, and loses nothing.
+  claim stalls_left(tapes) <= old stalls_left(tapes) - if fails { 1 } else { 0 }
   claim if fails { to_come(interleave, tapes) == expected }
+
   claim if succeeds and result is none { expected == [] }
   claim if succeeds and result is some(item) { expected == [item] + to_come(interleave, tapes) }
 
@@ -47,7 +54,7 @@ pub fn request(edit interleave: Interleave, edit tapes: List<Tape>) -> Item? fai
 
   interleave.next(number => {
     invariant is_between(order(interleave), tapes) and to_come(interleave, tapes) == expected
-    invariant pulled(tapes) == old pulled(tapes)
+    invariant pulled(tapes) == old pulled(tapes) and stalls_left(tapes) <= old stalls_left(tapes)
 
     tapes[number].step()
   })
@@ -56,13 +63,24 @@ pub fn request(edit interleave: Interleave, edit tapes: List<Tape>) -> Item? fai
 // Collecting the items, and asking again after each failure, gives the list version.
 pub fn collect_all(sources: [(List<Item>, Stalls)]) -> List<Item> {
   claim result == interleaved(sources.map(source => source.0))
+  claim terminates
 
   var tapes = sources.map(source => Tape { items: source.0, stalls: source.1 })
   var interleave = Interleave(sources.size), found = List<Item>()
   loop {
+    decreases stalls_left(tapes)
     invariant found + to_come(interleave, tapes) == interleaved(sources.map(source => source.0))
 
-    next = request(edit interleave, edit tapes) catch Stalled { continue }
-    found.push(next else return found)
+    spec stalls_before = stalls_left(tapes)
+    lazy.collect_into(edit found, () => {
+      invariant found + to_come(interleave, tapes) == interleaved(sources.map(source => source.0))
+      invariant stalls_left(tapes) <= stalls_before
+
+      request(edit interleave, edit tapes)
+    }) catch Stalled {
+      continue
+    }
+
+    return found
   }
 }
