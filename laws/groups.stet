@@ -37,7 +37,9 @@ pub fn request(
   spec items = old tape.items
 
   proved require is_between(groups, tape)
+  claim terminates
   claim is_between(groups, tape) and tape.follows(old tape)
+  claim stalls.plan.size <= old stalls.plan.size
 
   // A failure is the source's or the key's, and loses nothing.
   claim if fails {
@@ -57,14 +59,18 @@ pub fn request(
       and position(groups, tape) == end
   }
 
+  // This counts down to show that the adaptor's loop ends.
+  var most_left = tape.items.size
   groups.next(
     () => {
       invariant is_between(groups, tape) and position(groups, tape) == from
+      invariant most_left >= items.size - tape.used(groups.intake)
 
       tape.step()
     },
     item => {
       stalls.pass()
+      most_left -= 1
       item.tag
     },
   )
@@ -77,17 +83,29 @@ pub fn collect_all(
   key_stalls: Stalls,
 ) -> List<List<Item>> {
   claim result == items.chunks_by(item => item.tag)
+  claim terminates
 
   var tape = Tape { items, stalls: source_stalls }, stalls = key_stalls
   var groups = Groups<Int, Item>(), found = List<List<Item>>()
   loop {
+    decreases tape.stalls.plan.size + stalls.plan.size
     invariant found + runs_from(items, position(groups, tape)) == runs_from(items, 0)
 
-    spec from = position(groups, tape)
-    next = request(edit groups, edit tape, edit stalls) catch Stalled { continue }
-    group = next else return found
-    proof first_run(items, from, from + group.items.size)
-    found.push(group.items)
+    var most_left = items.size
+    lazy.collect_into(edit found, () => {
+      invariant most_left >= items.size - position(groups, tape)
+      invariant found + runs_from(items, position(groups, tape)) == runs_from(items, 0)
+
+      spec from = position(groups, tape)
+      group = try request(edit groups, edit tape, edit stalls)
+      proof first_run(items, from, from + group.items.size)
+      most_left -= 1
+      group.items
+    }) catch Stalled {
+      continue
+    }
+
+    return found
   }
 }
 

@@ -29,7 +29,9 @@ pub fn request(edit split: Split<Item>, edit tape: Tape, edit stalls: Stalls) ->
   spec items = old tape.items
 
   proved require is_between(split, tape)
+  claim terminates
   claim is_between(split, tape) and tape.follows(old tape)
+  claim stalls.plan.size <= old stalls.plan.size
 
   // A failure is the source's or the test's, and loses nothing.
   claim if fails {
@@ -50,10 +52,17 @@ pub fn request(edit split: Split<Item>, edit tape: Tape, edit stalls: Stalls) ->
   // Nothing is pulled past the piece's separator.
   claim if succeeds and result is some(piece) { tape.at + tape.ends == from + piece.size + 1 }
 
+  // This counts down to show that the adaptor's loop ends.
+  var most_left = tape.items.size
   split.next(
-    () => tape.step(),
+    () => {
+      invariant most_left >= items.size - tape.used(split.intake)
+
+      tape.step()
+    },
     item => {
       stalls.pass()
+      most_left -= 1
       item.tag == 0
     },
   )
@@ -66,17 +75,29 @@ pub fn collect_all(
   test_stalls: Stalls,
 ) -> List<List<Item>> {
   claim result == items.split_where(item => item.tag == 0)
+  claim terminates
 
   var tape = Tape { items, stalls: source_stalls }, stalls = test_stalls
   var split = Split<Item>(), found = List<List<Item>>()
   loop {
+    decreases tape.stalls.plan.size + stalls.plan.size
     invariant found + pieces_from(items, position(split, tape)) == pieces_from(items, 0)
 
-    spec from = position(split, tape)
-    next = request(edit split, edit tape, edit stalls) catch Stalled { continue }
-    piece = next else return found
-    proof first_piece(items, from, from + piece.size)
-    found.push(piece)
+    var most_left = items.size + 1
+    lazy.collect_into(edit found, () => {
+      invariant most_left >= items.size + 1 - position(split, tape)
+      invariant found + pieces_from(items, position(split, tape)) == pieces_from(items, 0)
+
+      spec from = position(split, tape)
+      piece = try request(edit split, edit tape, edit stalls)
+      proof first_piece(items, from, from + piece.size)
+      most_left -= 1
+      piece
+    }) catch Stalled {
+      continue
+    }
+
+    return found
   }
 }
 
