@@ -22,6 +22,7 @@ spec fn to_come(chunks: Chunks<Item>, tape: Tape) -> [[Item]] {
 pub fn request(edit chunks: Chunks<Item>, edit tape: Tape) -> List<Item>? fails Stalled {
   proved require is_between(chunks, tape)
   claim terminates
+  claim never panics
   claim is_between(chunks, tape) and tape.follows(old tape) and chunks.size == old chunks.size
 
   // A failure is the source's, and loses nothing.
@@ -56,6 +57,7 @@ pub fn request(edit chunks: Chunks<Item>, edit tape: Tape) -> List<Item>? fails 
 pub fn collect_all(items: List<Item>, stalls: Stalls, size: Length) -> List<List<Item>> {
   claim result == chunked(items, size)
   claim terminates
+  claim never panics
 
   var tape = Tape { items, stalls }, chunks = Chunks<Item>(size), found = List<List<Item>>()
   loop {

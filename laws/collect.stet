@@ -1,10 +1,12 @@
 // The laws of the three functions that read any source. Each starts anywhere on the tape, so they
-// also cover a call that resumes after a failure or a limit.
+// also cover a call that resumes after a failure or a limit. That includes a tape whose count of
+// ends is about to overflow, which is why its own step is allowed to panic.
 import ../lazy
 import ./tape { Item, Stalled, Tape }
 
 pub fn collect_into(edit found: List<Item>, edit tape: Tape, limit: Size?) fails Stalled {
   claim terminates
+  claim never panics except [Tape.step]
   claim tape.follows(old tape)
 
   // The list keeps what it had, and gains exactly what was pulled, even if the source then fails.
@@ -29,6 +31,7 @@ pub fn collect(edit tape: Tape, limit: Size?) -> List<Item> fails Stalled {
   spec rest = old tape.rest()
 
   claim terminates
+  claim never panics except [Tape.step]
   claim if fails { tape.stalls.plan.size < old tape.stalls.plan.size }
   claim if succeeds { result == rest[..min(limit else rest.size, rest.size)] }
 
@@ -46,6 +49,7 @@ pub fn next_where(edit tape: Tape) -> Item? fails Stalled {
   spec from = old tape.at
 
   claim terminates
+  claim never panics except [Tape.step]
   claim tape.follows(old tape)
   claim if fails { tape.stalls.plan.size < old tape.stalls.plan.size }
 

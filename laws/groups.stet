@@ -38,6 +38,7 @@ pub fn request(
 
   proved require is_between(groups, tape)
   claim terminates
+  claim never panics
   claim is_between(groups, tape) and tape.follows(old tape)
   claim stalls.plan.size <= old stalls.plan.size
 
@@ -84,6 +85,7 @@ pub fn collect_all(
 ) -> List<List<Item>> {
   claim result == items.chunks_by(item => item.tag)
   claim terminates
+  claim never panics
 
   var tape = Tape { items, stalls: source_stalls }, stalls = key_stalls
   var groups = Groups<Int, Item>(), found = List<List<Item>>()

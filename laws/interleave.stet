@@ -40,6 +40,7 @@ pub fn request(edit interleave: Interleave, edit tapes: List<Tape>) -> Item? fai
 
   proved require is_between(order(interleave), tapes)
   claim terminates
+  claim never panics
   claim is_between(order(interleave), tapes)
 
   // A failure is a source's, and loses nothing.
@@ -64,6 +65,7 @@ pub fn request(edit interleave: Interleave, edit tapes: List<Tape>) -> Item? fai
 pub fn collect_all(sources: [(List<Item>, Stalls)]) -> List<Item> {
   claim result == interleaved(sources.map(source => source.0))
   claim terminates
+  claim never panics
 
   var tapes = sources.map(source => Tape { items: source.0, stalls: source.1 })
   var interleave = Interleave(sources.size), found = List<Item>()

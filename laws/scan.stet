@@ -19,6 +19,7 @@ pub fn request(
 
   proved require is_between(scan, tape)
   claim terminates
+  claim never panics
   claim is_between(scan, tape) and tape.follows(old tape)
   claim stalls.plan.size <= old stalls.plan.size
 
@@ -67,6 +68,7 @@ pub fn collect_all(
 ) -> List<List<Item>> {
   claim result.size == items.size and every at, value in result { value == items[..at + 1] }
   claim terminates
+  claim never panics
 
   var tape = Tape { items, stalls: source_stalls }, stalls = fold_stalls
   var scan = Scan<List<Item>, Item>([]), found = List<List<Item>>()

@@ -30,6 +30,7 @@ pub fn request(edit split: Split<Item>, edit tape: Tape, edit stalls: Stalls) ->
 
   proved require is_between(split, tape)
   claim terminates
+  claim never panics
   claim is_between(split, tape) and tape.follows(old tape)
   claim stalls.plan.size <= old stalls.plan.size
 
@@ -76,6 +77,7 @@ pub fn collect_all(
 ) -> List<List<Item>> {
   claim result == items.split_where(item => item.tag == 0)
   claim terminates
+  claim never panics
 
   var tape = Tape { items, stalls: source_stalls }, stalls = test_stalls
   var split = Split<Item>(), found = List<List<Item>>()

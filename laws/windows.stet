@@ -46,6 +46,7 @@ pub fn request(
 
   proved require is_between(windows, tape)
   claim terminates
+  claim never panics
   claim is_between(windows, tape) and tape.follows(old tape) and has_shape_of(windows, old windows)
   claim windows.held.size < 2 * windows.size
   claim stalls.plan.size <= old stalls.plan.size
@@ -94,6 +95,7 @@ pub fn collect_all(
 ) -> List<List<Item>> {
   claim result == windowed(items, 0, size, stride)
   claim terminates
+  claim never panics
 
   var tape = Tape { items, stalls: source_stalls }, stalls = summary_stalls
   var windows = Windows<Item>(size, stride), found = List<List<Item>>()

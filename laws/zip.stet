@@ -24,6 +24,7 @@ pub fn request(edit zip: Zip<Item, Item>, edit left: Tape, edit right: Tape) -> 
 
   proved require is_between(zip, left, right)
   claim terminates
+  claim never panics
   claim is_between(zip, left, right) and left.follows(old left) and right.follows(old right)
 
   // Neither source is asked for more than this pair needs.
@@ -72,6 +73,7 @@ pub fn collect_all(
   claim every at, pair in result.0 { pair == (lefts[at], rights[at]) }
   claim (result.1 is none) == (lefts.size == rights.size)
   claim terminates
+  claim never panics
 
   var left = Tape { items: lefts, stalls: left_stalls }
   var right = Tape { items: rights, stalls: right_stalls }
