@@ -10,9 +10,14 @@ pub spec fn chunked(items: [Item], size: Length) -> [[Item]] {
   [items[..size]] + chunked(items[size..], size)
 }
 
+// It has no state but these fields. One that's added has to keep its default, or be bounded here.
+spec fn holds_nothing_else(chunks: Chunks<Item>) -> Bool {
+  identical(chunks, Chunks { size: chunks.size, held: chunks.held, has_ended: chunks.has_ended })
+}
+
 // What's true between requests. It includes the limit on memory.
 spec fn is_between(chunks: Chunks<Item>, tape: Tape) -> Bool {
-  tape.agrees(chunks.has_ended) and chunks.held.size < chunks.size
+  tape.agrees(chunks.has_ended) and chunks.held.size < chunks.size and holds_nothing_else(chunks)
 }
 
 spec fn to_come(chunks: Chunks<Item>, tape: Tape) -> [[Item]] {

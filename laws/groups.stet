@@ -17,11 +17,20 @@ spec fn is_run(group: Group<Int, Item>) -> Bool {
   group.items.size > 0 and every item in group.items { item.tag == group.key }
 }
 
+// It has no state but these fields. One that's added has to keep its default, or be bounded here.
+spec fn holds_nothing_else(groups: Groups<Int, Item>) -> Bool {
+  identical(groups, Groups { intake: groups.intake, open: groups.open })
+    and if groups.open is some(group) {
+      identical(group, Group { key: group.key, items: group.items })
+    }
+}
+
 // What's true between requests, and between the pulls of one. It holds the open group, at most one
 // item more, and nothing else.
 spec fn is_between(groups: Groups<Int, Item>, tape: Tape) -> Bool {
   from = position(groups, tape)
   tape.feeds(groups.intake)
+    and holds_nothing_else(groups)
     and from >= 0
     and if groups.open is some(group) {
       is_run(group) and group.items == tape.items[from..from + group.items.size]

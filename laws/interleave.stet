@@ -17,6 +17,11 @@ spec fn queued(turns: [Size], tapes: [Tape]) -> [[Item]] {
 
 spec fn order(interleave: Interleave) -> [Size] { interleave.turns.into_list() }
 
+// It has no state but these fields. One that's added has to keep its default, or be bounded here.
+spec fn holds_nothing_else(interleave: Interleave) -> Bool {
+  identical(interleave, Interleave { turns: interleave.turns })
+}
+
 // What's true between requests, and between the pulls of one. Only a tape that hasn't reported its
 // end has a turn, and it has only one.
 spec fn is_between(turns: [Size], tapes: [Tape]) -> Bool {
@@ -38,10 +43,11 @@ spec fn stalls_left(tapes: [Tape]) -> Int { tapes.sum(tape => tape.stalls.plan.s
 pub fn request(edit interleave: Interleave, edit tapes: List<Tape>) -> Item? fails Stalled {
   spec expected = old to_come(interleave, tapes)
 
-  proved require is_between(order(interleave), tapes)
+  proved require is_between(order(interleave), tapes) and holds_nothing_else(interleave)
   claim terminates
   claim never panics
   claim is_between(order(interleave), tapes)
+  claim holds_nothing_else(interleave) and interleave.turns.size <= old interleave.turns.size
 
   // A failure is a source's, and loses nothing.
   claim stalls_left(tapes) <= old stalls_left(tapes) - if fails { 1 } else { 0 }

@@ -3,9 +3,18 @@
 import ../lazy { Scan }
 import ./tape { Item, Stalled, Stalls, Tape }
 
+// It has no state but these fields. One that's added has to keep its default, or be bounded here.
+spec fn holds_nothing_else(scan: Scan<List<Item>, Item>) -> Bool {
+  var rebuilt = Scan<List<Item>, Item>(scan.value)
+  rebuilt.intake = scan.intake
+  identical(scan, rebuilt)
+}
+
 // What's true between requests. Beside the running value, it holds at most one item.
 spec fn is_between(scan: Scan<List<Item>, Item>, tape: Tape) -> Bool {
-  tape.feeds(scan.intake) and scan.value == tape.items[..tape.used(scan.intake)]
+  tape.feeds(scan.intake)
+    and holds_nothing_else(scan)
+    and scan.value == tape.items[..tape.used(scan.intake)]
 }
 
 // Asks by `next_with` if `is_in_place`, and otherwise by `next`.

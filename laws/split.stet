@@ -13,11 +13,16 @@ spec fn position(split: Split<Item>, tape: Tape) -> Int {
   if split.piece is some(piece) { tape.used(split.intake) - piece.size } else { tape.at + 1 }
 }
 
+// It has no state but these fields. One that's added has to keep its default, or be bounded here.
+spec fn holds_nothing_else(split: Split<Item>) -> Bool {
+  identical(split, Split { intake: split.intake, piece: split.piece })
+}
+
 // What's true between requests, and between the pulls of one. It holds the open piece, at most one
 // item more, and nothing else.
 spec fn is_between(split: Split<Item>, tape: Tape) -> Bool {
   from = position(split, tape)
-  tape.feeds(split.intake) and from >= 0 and match split.piece {
+  tape.feeds(split.intake) and holds_nothing_else(split) and from >= 0 and match split.piece {
     some(piece) => piece == tape.items[from..from + piece.size] and piece.all(item => item.tag != 0)
     none => split.intake.has_ended
   }

@@ -44,8 +44,10 @@ pub spec fn Tape.follows(self, before: Tape) -> Bool {
 }
 
 // The intake has been reading this tape, so an item that's waiting there is the last one pulled.
+// It holds nothing else: a field that's added has to keep its default, or be bounded here.
 pub spec fn Tape.feeds(self, intake: Intake<Item>) -> Bool {
   @agrees(intake.has_ended)
+    and identical(intake, Intake { waiting: intake.waiting, has_ended: intake.has_ended })
     and if intake.waiting is some(item) {
       not intake.has_ended and @at > 0 and item == @items[@at - 1]
     }

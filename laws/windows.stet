@@ -15,6 +15,12 @@ spec fn position(windows: Windows<Item>, tape: Tape) -> Int {
   tape.at + windows.to_skip - (windows.held.size - windows.start)
 }
 
+// It has no state but these fields. One that's added has to keep its default, or be bounded here.
+spec fn holds_nothing_else(windows: Windows<Item>) -> Bool {
+  Windows { size, stride, held, start, to_skip, has_ended, .. } = windows
+  identical(windows, Windows { size, stride, held, start, to_skip, has_ended })
+}
+
 // What's true between requests, and between the pulls of one.
 spec fn is_between(windows: Windows<Item>, tape: Tape) -> Bool {
   filled = windows.held.size - windows.start
@@ -25,6 +31,7 @@ spec fn is_between(windows: Windows<Item>, tape: Tape) -> Bool {
     and windows.held[windows.start..] == tape.items[tape.at - filled..tape.at]
     and (windows.to_skip == 0 or filled == 0)
     and (filled < windows.size or not windows.has_ended)
+    and holds_nothing_else(windows)
 }
 
 spec fn has_shape_of(windows: Windows<Item>, before: Windows<Item>) -> Bool {

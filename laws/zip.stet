@@ -1,12 +1,18 @@
 import ../lazy { UnequalLengths, Zip }
 import ./tape { Item, Stalled, Stalls, Tape }
 
+// It has no state but these fields. One that's added has to keep its default, or be bounded here.
+spec fn holds_nothing_else(zip: Zip<Item, Item>) -> Bool {
+  identical(zip, Zip { left: zip.left, right: zip.right, paired: zip.paired })
+}
+
 // What's true between requests. It holds at most one item from each side.
 spec fn is_between(zip: Zip<Item, Item>, left: Tape, right: Tape) -> Bool {
   left.feeds(zip.left)
     and right.feeds(zip.right)
     and left.used(zip.left) == zip.paired
     and right.used(zip.right) == zip.paired
+    and holds_nothing_else(zip)
 }
 
 // Both tapes have answered for the coming pair, and just one of them had an item.
