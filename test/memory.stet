@@ -1,0 +1,142 @@
+// Checks that memory follows the piece in hand. The laws count items, so they can't see a list's
+// spare room or a leak. This watches the process's peak instead.
+import lazy { Chunks, Groups, Interleave, Scan, Split, Windows, Zip }
+import unix { Process }
+
+// Keeping even one byte for each request would go well past the allowance.
+const request_count = 20_000_000
+const allowed_growth = 8 << 20
+
+data Stalled {}
+
+// An item that owns memory, so that losing hold of one would show.
+data Item { number: Int, payload: Box<Int> }
+
+// An endless source that fails on every fifth call.
+data Source { calls: Int = 0, given: Int = 0 }
+
+fn Source.next(edit self) -> Item? fails Stalled {
+  @calls += 1
+  if @calls % 5 == 0 { fail Stalled {} }
+  @given += 1
+  Item { number: @given, payload: Box.of(@given) }
+}
+
+fn peak_bytes() -> Int {
+  :ok(_, _, peak) = Process.resource_usage() else panic("the peak memory can't be read")
+  peak
+}
+
+data Meter { start: Int }
+
+fn Meter.growth(self) -> Int { peak_bytes() - @start }
+
+fn Meter.check(self, name: Str) {
+  growth = @growth()
+  if growth > allowed_growth {
+    panic("{name}: the peak grew by {growth.with_commas()} bytes")
+  }
+
+  Console.print("{name}: the peak has grown by {growth.with_commas()} bytes so far")
+}
+
+// Makes many requests, some of which fail, and drops their answers.
+fn Meter.check_flat<T>(self, name: Str, request: fn() -> T? fails Stalled) {
+  for _ in 0..request_count {
+    answer = request() catch Stalled { continue }
+    if answer is none { panic("{name}: an endless source ended") }
+  }
+
+  @check(name)
+}
+
+fn check_long_sources(meter: Meter) {
+  var source = Source {}, chunks = Chunks<Item>(3)
+  meter.check_flat("chunks", () => chunks.next(() => source.next()))
+
+  for stride in [1, 5] {
+    var windows = Windows<Item>(3, stride)
+    meter.check_flat("windows by {stride}", () => windows.next(() => source.next()))
+    meter.check_flat(
+      "lent windows by {stride}",
+      () => windows.next_with(() => source.next(), window => window.size),
+    )
+  }
+
+  var groups = Groups<Int, Item>()
+  meter.check_flat("groups", () => groups.next(() => source.next(), item => item.number / 3))
+
+  var split = Split<Item>()
+  meter.check_flat("split", () => split.next(() => source.next(), item => item.number % 3 == 0))
+
+  var scan = Scan<Int, Item>(0)
+  meter.check_flat("scan", () => scan.next(() => source.next(), (count, _) => count + 1))
+  meter.check_flat(
+    "scan in place",
+    () => scan.next_with(() => source.next(), (edit count, _) => replace(edit count, 0)),
+  )
+
+  var turns = Interleave(3)
+  meter.check_flat("interleave", () => turns.next(_ => source.next()))
+
+  var other = Source { calls: 2 }, zip = Zip<Item, Item>()
+  meter.check_flat("zip", () => {
+    zip.next(() => source.next(), () => other.next()) catch lazy.UnequalLengths { none }
+  })
+}
+
+fn count_up(edit last: Int) -> Int? {
+  last += 1
+  last
+}
+
+// Here one request passes over many items, and mustn't gather them on the way.
+fn check_long_skips(meter: Meter) {
+  var last = 0, windows = Windows<Int>(1, stride: request_count)
+  found = lazy.collect(() => windows.next(() => count_up(edit last)), limit: 2)
+  if found != [[1], [request_count + 1]] { panic("a long stride: the windows are wrong") }
+  meter.check("a long stride")
+
+  last = 0
+  if lazy.next_where(() => count_up(edit last), n => n == request_count) is none {
+    panic("next_where: the item wasn't found")
+  }
+
+  meter.check("next_where")
+}
+
+// A large piece's room has to leave with it. A peak can't show that of one adaptor, so this keeps
+// many that have each given a large piece.
+fn check_room_is_given_back(meter: Meter) {
+  size = 50_000
+  var all_chunks = List.filled(200, Chunks<Int>(size))
+  var all_groups = List.filled(200, Groups<Int, Int>())
+  var all_splits = List.filled(200, Split<Int>())
+  for at in 0..200 {
+    var last = 0
+    chunk = all_chunks[at].next(() => count_up(edit last)) else []
+    group = all_groups[at].next(() => count_up(edit last), n => (n - 1) / size)
+    piece = all_splits[at].next(() => count_up(edit last), n => n == 3 * size + 2) else []
+    if chunk.size != size or group?.items.size != size or piece.size != size {
+      panic("a large piece has the wrong size")
+    }
+  }
+
+  meter.check("after large pieces")
+}
+
+// Shows that the meter sees what's held. A process can start with its parent's peak, which would
+// hide any growth below that.
+fn check_meter(meter: Meter) {
+  var last = 0
+  held = lazy.collect(() => count_up(edit last), limit: request_count / 8)
+  if meter.growth() <= allowed_growth { panic("the meter missed a list of {held.size} Ints") }
+}
+
+fn main() {
+  meter = Meter { start: peak_bytes() }
+  check_long_sources(meter)
+  check_long_skips(meter)
+  check_room_is_given_back(meter)
+  check_meter(meter)
+}
