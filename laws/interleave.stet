@@ -67,6 +67,41 @@ pub fn request(edit interleave: Interleave, edit tapes: List<Tape>) -> Item? fai
   })
 }
 
+// The same request, seen by whose turn it is.
+pub fn take_turn(edit interleave: Interleave, edit tapes: List<Tape>) -> Item? fails Stalled {
+  spec turns = old order(interleave)
+
+  proved require is_between(order(interleave), tapes)
+
+  // The sources that drop out are at the front, and each has reported its end.
+  claim every at in 0..dropped(turns, interleave) { tapes[turns[at]].ends == 1 }
+
+  // The source after those keeps its turn if it fails, and goes to the back if it gives an item.
+  claim if fails { order(interleave) == turns[dropped(turns, interleave)..] }
+  claim if succeeds and result is none { order(interleave) == [] }
+  claim if succeeds and result is not none {
+    at = dropped(turns, interleave)
+    order(interleave) == turns[at + 1..] + [turns[at]]
+  }
+
+  // Those behind it aren't asked, even whether they've ended.
+  claim every at in dropped(turns, interleave) + 1..turns.size {
+    tapes[turns[at]] == (old tapes)[turns[at]]
+  }
+
+  interleave.next(number => {
+    invariant dropped(turns, interleave) >= 0 and tapes.size == old tapes.size
+    invariant order(interleave) == turns[dropped(turns, interleave)..]
+    invariant every at in dropped(turns, interleave)..turns.size {
+      tapes[turns[at]] == (old tapes)[turns[at]]
+    }
+
+    tapes[number].step()
+  })
+}
+
+spec fn dropped(turns: [Size], later: Interleave) -> Int { turns.size - later.turns.size }
+
 // Collecting the items, and asking again after each failure, gives the list version.
 pub fn collect_all(sources: [(List<Item>, Stalls)]) -> List<Item> {
   claim result == interleaved(sources.map(source => source.0))

@@ -67,6 +67,15 @@ pub fn request(edit zip: Zip<Item, Item>, edit left: Tape, edit right: Tape) -> 
   zip.next(() => left.step(), () => right.step())
 }
 
+// Whenever the zip is given up, it hands back just what was pulled and never paired.
+pub fn unpaired(take zip: Zip<Item, Item>, left: Tape, right: Tape) -> (Item?, Item?) {
+  proved require is_between(zip, left, right)
+  claim result.0 == left.items[..left.at].get(old zip.paired)
+  claim result.1 == right.items[..right.at].get(old zip.paired)
+
+  zip.into_unpaired()
+}
+
 // Collecting the pairs, and asking again after each stall, gives all that there are, and then a
 // mismatch exactly if the lengths differ.
 pub fn collect_all(
