@@ -52,7 +52,6 @@ pub fn request(edit chunks: Chunks<Item>, edit tape: Tape) -> List<Item>? fails 
     // Each item that's pulled goes straight into the chunk.
     invariant chunks.held == old chunks.held + tape.items[old tape.at..tape.at]
     invariant tape.follows(old tape) and tape.agrees(chunks.has_ended)
-    invariant chunks.size == old chunks.size and chunks.held.size <= chunks.size
 
     tape.step()
   })

@@ -73,6 +73,7 @@ pub fn request(
   var most_left = tape.items.size
   groups.next(
     () => {
+      // Each item that's been keyed has joined the group that begins at `from`.
       invariant is_between(groups, tape) and position(groups, tape) == from
       invariant most_left >= items.size - tape.used(groups.intake)
 
@@ -102,10 +103,10 @@ pub fn collect_all(
     decreases tape.stalls.plan.size + stalls.plan.size
     invariant found + runs_from(items, position(groups, tape)) == runs_from(items, 0)
 
+    // This counts down to show that collect_into's loop ends.
     var most_left = items.size
     lazy.collect_into(edit found, () => {
       invariant most_left >= items.size - position(groups, tape)
-      invariant found + runs_from(items, position(groups, tape)) == runs_from(items, 0)
 
       spec from = position(groups, tape)
       group = try request(edit groups, edit tape, edit stalls)

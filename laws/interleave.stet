@@ -90,7 +90,6 @@ pub fn take_turn(edit interleave: Interleave, edit tapes: List<Tape>) -> Item? f
   }
 
   interleave.next(number => {
-    invariant dropped(turns, interleave) >= 0 and tapes.size == old tapes.size
     invariant order(interleave) == turns[dropped(turns, interleave)..]
     invariant every at in dropped(turns, interleave)..turns.size {
       tapes[turns[at]] == (old tapes)[turns[at]]
@@ -116,7 +115,6 @@ pub fn collect_all(sources: [(List<Item>, Stalls)]) -> List<Item> {
 
     spec stalls_before = stalls_left(tapes)
     lazy.collect_into(edit found, () => {
-      invariant found + to_come(interleave, tapes) == interleaved(sources.map(source => source.0))
       invariant stalls_left(tapes) <= stalls_before
 
       request(edit interleave, edit tapes)

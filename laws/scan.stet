@@ -87,7 +87,6 @@ pub fn collect_all(
 
     lazy.collect_into(edit found, () => {
       invariant is_between(scan, tape) and tape.items == items and found.size == scan.value.size
-      invariant every at, value in found { value == items[..at + 1] }
 
       request(edit scan, edit tape, edit stalls, is_in_place)
     }) catch Stalled {

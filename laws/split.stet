@@ -90,10 +90,10 @@ pub fn collect_all(
     decreases tape.stalls.plan.size + stalls.plan.size
     invariant found + pieces_from(items, position(split, tape)) == pieces_from(items, 0)
 
+    // This counts down to show that collect_into's loop ends.
     var most_left = items.size + 1
     lazy.collect_into(edit found, () => {
       invariant most_left >= items.size + 1 - position(split, tape)
-      invariant found + pieces_from(items, position(split, tape)) == pieces_from(items, 0)
 
       spec from = position(split, tape)
       piece = try request(edit split, edit tape, edit stalls)

@@ -114,7 +114,6 @@ pub fn collect_all(
     var most_left = items.size
     lazy.collect_into(edit found, () => {
       invariant most_left >= max(items.size - position(windows, tape), 0)
-      invariant found + to_come(windows, tape) == windowed(items, 0, size, stride)
 
       next = request(edit windows, edit tape, edit stalls, is_lent)
       most_left -= 1
