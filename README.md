@@ -64,22 +64,41 @@ that Scan's `update` made before it failed, and the list that `collect` was buil
 ## What's proved
 The laws in laws/ run each adaptor on a source of any finite length, with failures at any of its
 steps, and in the key, separator, summary and combining functions.
-- If you ask again after each failure, each adaptor's output is exactly its list version's.
+- If you collect with `collect_into`, and call it again after each failure, you get exactly the
+  adaptor's list version. That always finishes, and never panics. A request only fails if a function
+  of yours did, or a zip found a mismatch.
 - A chunk, a window or a running value is given without pulling past its last item, a piece without
-  pulling past its separator, and a group after one item more, which starts the next group.
-  Interleave pulls only the item that it returns. No adaptor asks a source again after its end.
-- Zip gives every pair, pulls nothing beyond the pair in hand, and reports a mismatch exactly when it
-  reaches one.
-- Between requests, no adaptor holds more items than the table says.
+  pulling past its separator, and a group after one item more, which starts the next group. No
+  adaptor asks a source again after its end.
+- A group's key is its first item's, even where a later one is equal but different, as -0.0 is to
+  0.0. A NaN key groups nothing.
+- Interleave pulls only the item that it returns, and asks no source before its turn. A source that
+  fails keeps its turn.
+- Zip asks its left source first, gives every pair, and pulls nothing beyond the pair in hand. It
+  reports a mismatch exactly when it reaches one, and from then on without reading. `into_unpaired`
+  returns just what was pulled and never paired.
+- Between requests, no adaptor holds more items than the table says, and it has no other state that
+  can grow.
+- `collect` and `collect_into` give the source's items in order, and stop at the limit or the end
+  without asking again. `collect_into` loses no item to a failure. `next_where` gives the first
+  wanted item, pulls nothing after it, and never drops a wanted one.
 
-The proofs use one item type, a record of two Ints, with one of them as the key or the separator's
-mark, and a scan that appends each item to a list. They cover the requests that return. That
-collecting always finishes is proved only for Chunks and Windows.
+Where the proofs stop:
+- They use one item type, a record of two Ints, with one of them as the key or the separator's mark,
+  and a scan that appends each item to a list. The law about which key is kept uses floats.
+- They run one adaptor at a time, on sources that end and that fail only so many times. `collect` and
+  `next_where` are proved on such a source, and not on an adaptor.
+- They count items and not bytes, so they don't see a list's spare room, or what a request holds
+  while it runs.
 
 ## What's only tested
 - Other item types and functions, endless sources, stacked adaptors, and resuming from a copy.
-- `collect`, `collect_into`, `next_where` and `into_unpaired`.
-- That Interleave doesn't look for a source's end before its turn, and that a key or a separator is
-  worked out once for each item.
+- That a key or a separator is worked out once for each item.
+- Memory in bytes: test/memory.stet makes 20 million requests of each adaptor, with a source that
+  keeps failing, and the process's peak may grow by 8 MB in all. It also checks that skipped items
+  aren't gathered, and that a large chunk, group or piece takes its room with it.
 - Scale: test/large.stet runs 20 million items through each adaptor, in pieces of 8 and of a million.
-  That took under 10 ns an item when it was timed. Memory in bytes was only measured by hand.
+  That took under 10 ns an item when it was timed.
+
+## What's checked at run time
+A size or a stride below 1 panics, and so would a zip's count of pairs if it overflowed an Int.
