@@ -65,8 +65,9 @@ that Scan's `update` made before it failed, and the list that `collect` was buil
 The laws in laws/ run each adaptor on a source of any finite length, with failures at any of its
 steps, and in the key, separator, summary and combining functions.
 - If you collect with `collect_into`, and call it again after each failure, you get exactly the
-  adaptor's list version. That always finishes, and never panics. A request only fails if a function
-  of yours did, or a zip found a mismatch.
+  adaptor's list version. That always finishes, and never panics.
+- A failure of your function always reaches you. Nothing else makes a request fail, except a zip's
+  mismatch.
 - A chunk, a window or a running value is given without pulling past its last item, a piece without
   pulling past its separator, and a group after one item more, which starts the next group. No
   adaptor asks a source again after its end.
@@ -86,8 +87,8 @@ steps, and in the key, separator, summary and combining functions.
 Where the proofs stop:
 - They use one item type, a record of two Ints, with one of them as the key or the separator's mark,
   and a scan that appends each item to a list. The law about which key is kept uses floats.
-- They run one adaptor at a time, on sources that end and that fail only so many times. `collect` and
-  `next_where` are proved on such a source, and not on an adaptor.
+- They run one adaptor at a time, on sources that end and that fail only so many times. `collect`
+  and `next_where` are proved on such a source, and not on an adaptor.
 - They count items and not bytes, so they don't see a list's spare room, or what a request holds
   while it runs.
 

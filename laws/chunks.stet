@@ -30,6 +30,9 @@ pub fn request(edit chunks: Chunks<Item>, edit tape: Tape) -> List<Item>? fails 
   claim never panics
   claim is_between(chunks, tape) and tape.follows(old tape) and chunks.size == old chunks.size
 
+  // A failure always reaches the caller, and none is made up.
+  claim fails == (Stalls.pass failed _)
+
   // A failure is the source's, and loses nothing.
   claim if fails {
     tape.stalls.plan.size < old tape.stalls.plan.size

@@ -2,11 +2,12 @@
 // also cover a call that resumes after a failure or a limit. That includes a tape whose count of
 // ends is about to overflow, which is why its own step is allowed to panic.
 import ../lazy
-import ./tape { Item, Stalled, Tape }
+import ./tape { Item, Stalled, Stalls, Tape }
 
 pub fn collect_into(edit found: List<Item>, edit tape: Tape, limit: Size?) fails Stalled {
   claim terminates
   claim never panics except [Tape.step]
+  claim fails == (Stalls.pass failed _)
   claim tape.follows(old tape)
 
   // The list keeps what it had, and gains exactly what was pulled, even if the source then fails.
@@ -32,6 +33,7 @@ pub fn collect(edit tape: Tape, limit: Size?) -> List<Item> fails Stalled {
 
   claim terminates
   claim never panics except [Tape.step]
+  claim fails == (Stalls.pass failed _)
   claim if fails { tape.stalls.plan.size < old tape.stalls.plan.size }
   claim if succeeds { result == rest[..min(limit else rest.size, rest.size)] }
 
@@ -50,6 +52,7 @@ pub fn next_where(edit tape: Tape) -> Item? fails Stalled {
 
   claim terminates
   claim never panics except [Tape.step]
+  claim fails == (Stalls.pass failed _)
   claim tape.follows(old tape)
   claim if fails { tape.stalls.plan.size < old tape.stalls.plan.size }
 

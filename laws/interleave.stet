@@ -49,6 +49,9 @@ pub fn request(edit interleave: Interleave, edit tapes: List<Tape>) -> Item? fai
   claim is_between(order(interleave), tapes)
   claim holds_nothing_else(interleave) and interleave.turns.size <= old interleave.turns.size
 
+  // A failure always reaches the caller, and none is made up.
+  claim fails == (Stalls.pass failed _)
+
   // A failure is a source's, and loses nothing.
   claim stalls_left(tapes) <= old stalls_left(tapes) - if fails { 1 } else { 0 }
   claim if fails { to_come(interleave, tapes) == expected }

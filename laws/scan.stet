@@ -32,6 +32,9 @@ pub fn request(
   claim is_between(scan, tape) and tape.follows(old tape)
   claim stalls.plan.size <= old stalls.plan.size
 
+  // A failure always reaches the caller, and none is made up.
+  claim fails == (Stalls.pass failed _)
+
   // A failure is the source's or the fold's, and loses nothing.
   claim if fails {
     tape.stalls.plan.size + stalls.plan.size < old (tape.stalls.plan.size + stalls.plan.size)

@@ -39,6 +39,9 @@ pub fn request(edit split: Split<Item>, edit tape: Tape, edit stalls: Stalls) ->
   claim is_between(split, tape) and tape.follows(old tape)
   claim stalls.plan.size <= old stalls.plan.size
 
+  // A failure always reaches the caller, and none is made up.
+  claim fails == (Stalls.pass failed _)
+
   // A failure is the source's or the test's, and loses nothing.
   claim if fails {
     tape.stalls.plan.size + stalls.plan.size < old (tape.stalls.plan.size + stalls.plan.size)

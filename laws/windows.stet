@@ -58,6 +58,9 @@ pub fn request(
   claim windows.held.size < 2 * windows.size
   claim stalls.plan.size <= old stalls.plan.size
 
+  // A failure always reaches the caller, and none is made up.
+  claim fails == (Stalls.pass failed _)
+
   // A failure is the source's or the summary's, and loses nothing.
   claim if fails {
     tape.stalls.plan.size + stalls.plan.size < old (tape.stalls.plan.size + stalls.plan.size)

@@ -33,6 +33,9 @@ pub fn request(edit zip: Zip<Item, Item>, edit left: Tape, edit right: Tape) -> 
   claim never panics
   claim is_between(zip, left, right) and left.follows(old left) and right.follows(old right)
 
+  // A failure always reaches the caller, and none is made up.
+  claim (fails Stalled(_)) == (Stalls.pass failed _)
+
   // Neither source is asked for more than this pair needs.
   claim left.at + left.ends <= paired + 1 and right.at + right.ends <= paired + 1
 
