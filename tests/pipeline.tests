@@ -1,6 +1,6 @@
 // Adaptors stacked on each other.
 import lazy { Chunks, Groups, Scan, Windows }
-import ./helpers { Stalled, Watched, watch }
+import ./helpers { Stalled, Stalls, Watched, retry, watch }
 
 // Sums each pair of samples, gathers the runs of odd or even sums, and totals how much each run's
 // length differs from the one before.
@@ -61,4 +61,20 @@ test "a pipeline reads only what its first answer needs" {
   var pipeline = Pipeline { samples: watch([1, 0, 3, 0, 2, 2, 5, 0, 9, 9, 9]) }
   expect pipeline.next() == 1
   expect pipeline.samples.answers() == 8
+}
+
+// This is README.md's way to change items with a function that may fail.
+test "an item isn't lost when the function that changes it fails" {
+  var source = watch<Int>([1, 2, 3, 4]), stalls = Stalls { plan: [false, true] }
+  var pairs = Chunks<Text>(2), found = List<List<Text>>()
+  retry(() => lazy.collect_into(edit found, () => pairs.next(() => {
+    source.next().map(id => look_up(id, edit stalls))
+  })))
+
+  expect found == [["user 1", "user 2"], ["user 3", "user 4"]]
+}
+
+fn look_up(id: Int, edit stalls: Stalls) -> Text {
+  stalls.pass()
+  "user {id}"
 }
