@@ -9,7 +9,8 @@
 
 ## Rules that must always hold
 1. Collecting an adaptor's output gives me what the obvious list version gives.
-2. Pausing and resuming changes nothing, even if the pause is a failure of a function I handed in.
+2. Pausing and resuming changes nothing, even if the pause is a failure of a function I handed in,
+   provided that it failed before moving its source on or editing a scan's value.
 3. No item is pulled before it's needed, and a source that has ended is never asked again.
 4. The item that closes a group is kept, and starts the next group.
 5. A strict zip gives me every pair before a mismatch, reports the mismatch only on reaching it, and

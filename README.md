@@ -25,8 +25,9 @@ fn main() {
 
 An adaptor holds only data. You keep the source's state, and hand in its step, called `pull` below,
 with each request. That can be any closure, such as `() => words.next()` or
-`() => queue.pop_front()`. To change items on the way, write `() => words.next().map(f)`.
-demo/main.stet groups a log into sessions, and windows an endless signal.
+`() => queue.pop_front()`. To change items on the way, write `() => words.next().map(f)`, unless `f`
+can fail (see Pausing and failures). demo/main.stet groups a log into sessions, and windows an
+endless signal.
 
 ## The adaptors
 Each request returns none when there's no more output.
@@ -61,6 +62,11 @@ adaptor keeps what it has read, and asking again carries on. If a source is brok
 that Scan's `update` made before it failed, and the list that `collect` was building. Use
 `collect_into` if you mean to resume.
 
+An adaptor can only keep an item that has reached it. If `pull` takes an item and then fails, as
+`() => words.next().map(f)` does when `f` fails, asking again carries on without that item. To have
+`f` tried again, let a window of one hold the item. With `singles = Windows<T>(1)`, the step is
+`() => singles.next_with(() => words.next(), one => f(one[0]))`.
+
 ## What's proved
 The laws in laws/ run each adaptor on a source of any finite length, with failures at any of its
 steps, and in the key, separator, summary and combining functions.
@@ -89,6 +95,7 @@ Where the proofs stop:
   and a scan that appends each item to a list. The law about which key is kept uses floats.
 - They run one adaptor at a time, on sources that end and that fail only so many times. `collect`
   and `next_where` are proved on such a source, and not on an adaptor.
+- Their sources fail before taking an item, and Scan's `update` fails before editing the value.
 - They count items and not bytes, so they don't see a list's spare room, or what a request holds
   while it runs.
 

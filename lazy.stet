@@ -7,8 +7,9 @@
 //     windows.next(() => chunks.next(() => samples.next()))
 //
 // Any function that you hand in may fail. The failure reaches you, the adaptor keeps what it has
-// read, and asking again carries on from there. Once a source has ended, an adaptor never pulls
-// from it again.
+// read, and asking again carries on from there. It can't keep an item that `pull` took before
+// failing, so a step should fail before it moves on. Once a source has ended, an adaptor never
+// pulls from it again.
 
 pub module
 

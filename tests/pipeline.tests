@@ -66,9 +66,9 @@ test "a pipeline reads only what its first answer needs" {
 // This is README.md's way to change items with a function that may fail.
 test "an item isn't lost when the function that changes it fails" {
   var source = watch<Int>([1, 2, 3, 4]), stalls = Stalls { plan: [false, true] }
-  var pairs = Chunks<Text>(2), found = List<List<Text>>()
+  var singles = Windows<Int>(1), pairs = Chunks<Text>(2), found = List<List<Text>>()
   retry(() => lazy.collect_into(edit found, () => pairs.next(() => {
-    source.next().map(id => look_up(id, edit stalls))
+    singles.next_with(() => source.next(), ids => look_up(ids[0], edit stalls))
   })))
 
   expect found == [["user 1", "user 2"], ["user 3", "user 4"]]
