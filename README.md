@@ -101,7 +101,7 @@ Where the proofs stop:
 
 ## What's only tested
 - Other item types and functions, endless sources, stacked adaptors, and resuming from a copy.
-- That a key or a separator is worked out once for each item.
+- That a function you hand in is called once for each item or window, and again only if it failed.
 - Memory in bytes: test/memory.stet makes 20 million requests of each adaptor, with a source that
   keeps failing, and the process's peak may grow by 8 MB in all. It also checks that skipped items
   aren't gathered, and that a large chunk, group or piece takes its room with it.

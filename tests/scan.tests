@@ -15,20 +15,21 @@ test "each value is the fold of the items so far, and takes one more item" (
   combine_plan: List<Bool>,
 ) {
   var source = watch(words, stalls), scan = Scan<Text, Text>("start")
-  var combine_stalls = Stalls { plan: combine_plan }
+  var combine_stalls = Stalls { plan: combine_plan }, combined = 0
   for count in 1..=words.size {
     value = retry(
       () => scan.next(
         () => source.next(),
         (so_far, word) => {
           combine_stalls.pass()
+          combined += 1
           "{so_far},{word}"
         },
       )
     )
 
     expect value == "start,{words[..count].join(",")}"
-    expect source.answers() == count
+    expect source.answers() == count and combined == count
   }
 
   for _ in 0..2 {

@@ -57,6 +57,23 @@ test "next_where matches the list's filter" (items: List<u8>, stalls: List<Bool>
   expect found == items.filter(n => n % 2 == 0)
 }
 
+test "next_where tests each item once, in order" (items: List<u8>, stalls: List<Bool>) {
+  var source = watch(items, stalls), tested = List<u8>()
+  _ = lazy.collect(
+    () => retry(
+      () => lazy.next_where(
+        () => source.next(),
+        n => {
+          tested.push(n)
+          n % 2 == 0
+        },
+      )
+    )
+  )
+
+  expect tested == items
+}
+
 test "handing in an ended source flushes the open piece" {
   var source = watch<Int>([1, 2, 3], stalls: [false, false, true]), split = Split<Int>()
   expect split.next(() => source.next(), n => n == 0) fails Stalled {}

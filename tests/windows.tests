@@ -30,20 +30,22 @@ test "windows match the list's slices, and read no further than each one's end" 
   }
 }
 
-test "a window is offered again if its summary fails" (plan: List<Bool>) {
-  var last = 0, windows = Windows<Int>(3), stalls = Stalls { plan }
+test "a window is offered again only if its summary fails" (plan: List<Bool>) {
+  var last = 0, windows = Windows<Int>(3), stalls = Stalls { plan }, summarized = 0
   for middle in 2..20 {
     total = retry(
       () => windows.next_with(
         () => count_up(edit last),
         window => {
           stalls.pass()
+          summarized += 1
           window.sum()
         },
       )
     )
 
     expect total == 3 * middle and last == middle + 1
+    expect summarized == middle - 1
   }
 }
 
