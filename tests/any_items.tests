@@ -48,6 +48,16 @@ test "items needn't be copyable" {
   expect zip.next(() => turns.next(_ => issue(edit last)), () => 0).map(pair => pair.0.number) == 11
 }
 
+// This wouldn't compile if `next_with` copied the value, which takes time for each item.
+test "a running value that's edited in place needn't be copyable" {
+  var scan = Scan<List<Ticket>, Int>([])
+  for _ in 0..2 {
+    _ = scan.next_with(() => 0, (edit tickets, _) => tickets.push(Ticket { number: tickets.size }))
+  }
+
+  expect numbers(scan.value) == [0, 1]
+}
+
 fn gaps() -> Deque<Int?> { Deque.of([none, 1, none]) }
 
 test "an item that's none isn't taken for the end" {

@@ -99,3 +99,6 @@ test "a zip of zips notices whichever of three sources is short" {
 
 expect "{UnequalLengths { shorter: :left, paired: 1 }}"
   == "the left source ended after 1 item, but the other had more"
+
+expect "{UnequalLengths { shorter: :right, paired: 2 }}"
+  == "the right source ended after 2 items, but the other had more"
