@@ -57,15 +57,23 @@ Each request returns none when there's no more output.
 To pause, stop asking. A copy of the adaptors and the source's state resumes from the same place.
 
 A source may fail, and so may a function that you hand to an adaptor. The failure reaches you, the
-adaptor keeps what it has read, and asking again carries on. If a source is broken for good, hand in
-`() => none` to get the unfinished chunk, group or piece. Two things aren't undone or kept: the edits
-that Scan's `update` made before it failed, and the list that `collect` was building. Use
+adaptor keeps what it has read, and asking again carries on. Two things aren't undone or kept: the
+edits that Scan's `update` made before it failed, and the list that `collect` was building. Use
 `collect_into` if you mean to resume.
 
 An adaptor can only keep an item that has reached it. If `pull` takes an item and then fails, as
 `() => words.next().map(f)` does when `f` fails, asking again carries on without that item. To have
 `f` tried again, let a window of one hold the item. With `singles = Windows<T>(1)`, the step is
 `() => singles.next_with(() => words.next(), one => f(one[0]))`.
+
+Asking again doesn't help in these cases:
+- **A source has returned none.** That's its end, even if it's a queue that you fill again. If more
+  may come, have the step fail instead.
+- **A source is broken for good.** Hand in `() => none` in its place, to get the unfinished chunk,
+  group or piece. In a stack, hand it to the innermost adaptor, or what that one holds is left out.
+- **Your function always fails on some item,** such as a malformed line. The item is never skipped,
+  so hand in a function that has an answer for it.
+- **A zip has found a mismatch.** Every later request fails in the same way.
 
 ## What's proved
 The laws in laws/ run each adaptor on a source of any finite length, with failures at any of its

@@ -40,6 +40,13 @@ test "handing in an ended source flushes what a broken one left" {
   expect chunks.next(() => none) == [1, 2]
 }
 
+test "a queue that runs empty has ended, even if it's filled again" {
+  var queue = Deque<Int>.of([1]), chunks = Chunks<Int>(2)
+  expect chunks.next(() => queue.pop_front()) == [1]
+  queue.push_back(2)
+  expect chunks.next(() => queue.pop_front()) is none and queue.size == 1
+}
+
 test "chunks of chunks of an endless source" {
   var last = 0, rows = Chunks<Int>(2), pages = Chunks<List<Int>>(2)
   expect pages.next(() => rows.next(() => count_up(edit last))) == [[1, 2], [3, 4]]

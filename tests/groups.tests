@@ -67,3 +67,16 @@ test "handing in an ended source flushes the open group" {
   expect groups.next(() => source.next(), _ => 0) fails Stalled {}
   expect groups.next(() => none, _ => 0) == Group { key: 0, items: [1, 2] }
 }
+
+data NotANumber {}
+
+fn number_of(word: Str) -> Int { word.to_int() else fail NotANumber {} }
+
+test "an item whose key always fails holds the groups up, until another function gives it one" {
+  var source = watch<Text>(["1", "1", "x", "2"]), groups = Groups<Int, Text>()
+  expect groups.next(() => source.next(), word => number_of(word)) fails NotANumber {}
+  expect groups.next(() => none, word => number_of(word)) fails NotANumber {}
+
+  found = lazy.collect(() => groups.next(() => source.next(), word => word.to_int() else -1))
+  expect found.map(group => group.items) == [["1", "1"], ["x"], ["2"]]
+}

@@ -63,6 +63,18 @@ test "a pipeline reads only what its first answer needs" {
   expect pipeline.samples.answers() == 8
 }
 
+test "ending a broken source at the innermost adaptor flushes the whole stack" (items: List<u8>) {
+  var source = watch(items, stalls: List.filled(items.size, false) + [true])
+  var rows = Chunks<u8>(2), pages = Chunks<List<u8>>(2), found = List<List<List<u8>>>()
+  expect lazy.collect_into(
+    edit found,
+    () => pages.next(() => rows.next(() => source.next())),
+  ) fails Stalled {}
+
+  lazy.collect_into(edit found, () => pages.next(() => rows.next(() => none)))
+  expect found.flat_map(page => page.flat_map(row => row)) == items
+}
+
 // This is README.md's way to change items with a function that may fail.
 test "an item isn't lost when the function that changes it fails" {
   var source = watch<Int>([1, 2, 3, 4]), stalls = Stalls { plan: [false, true] }
