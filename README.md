@@ -78,8 +78,9 @@ Asking again doesn't help in these cases:
 ## What's proved
 The laws in laws/ run each adaptor on a source of any finite length, with failures at any of its
 steps, and in the key, separator, summary and combining functions.
-- If you collect with `collect_into`, and call it again after each failure, you get exactly the
-  adaptor's list version. That always finishes, and never panics.
+- If you collect with `collect_into`, call it again each time your function fails, and stop at a
+  zip's mismatch, you get exactly the adaptor's list version. That always finishes, and never
+  panics.
 - A failure of your function always reaches you. Nothing else makes a request fail, except a zip's
   mismatch.
 - A chunk, a window or a running value is given without pulling past its last item, a piece without
@@ -117,4 +118,5 @@ Where the proofs stop:
   That took under 10 ns an item when it was timed.
 
 ## What's checked at run time
-A size or a stride below 1 panics, and so would a zip's count of pairs if it overflowed an Int.
+A size or a stride below 1 panics, as does a negative limit or source count. So would a zip's count
+of pairs, if it overflowed an Int.
