@@ -1,23 +1,7 @@
 # Notes
 
 ## Open questions
-- SPEC.md calls a source "a state and a function that steps it", and doesn't say who keeps the
-  state. Here the user does, and hands in `() => step(edit state)` with each request. So a source
-  can be anything, such as a file or another adaptor, and is still the user's when they stop early.
-- SPEC.md doesn't say what happens if a source fails, as a log reader can. Here that's a pause: the
-  failure reaches the caller, and asking again carries on.
-- Should Scan's `next_with` undo the edits of an `update` that fails? Here it doesn't, so a total
-  that's added to before the failure counts that item twice. Undoing would take a copy of the value
-  for each item, which is what `next` is for.
-- Should there be a way to skip an item on which a key or other function always fails? Here the item
-  waits until a function has an answer for it, so nothing is lost, but Groups has to put it in a
-  group.
-- SPEC.md says "any item type". Here a `must finish` type doesn't compile, because Windows, Split,
-  `next_where` and a failed `collect` drop items. The others could allow it, if those that hold
-  items had a way to hand them back.
-- Should a mismatch in a zip of zips say which zip found it? Here it doesn't, so a short second
-  source and a short third one both read "the right source ended". The caller can tell by catching
-  the inner zip's failure in its step.
+None.
 
 ## Rules that must always hold
 1. Collecting an adaptor's output gives me what the obvious list version gives.
@@ -28,14 +12,39 @@
 5. A strict zip gives me every pair before a mismatch, reports the mismatch only on reaching it, and
    never lets sources of unequal length pass as finished.
 6. Memory follows the window, chunk or group in hand, however much has gone by.
+7. Every item is in exactly one session, in order, however I pause or my functions fail. The sessions
+   are those that these steps give. For each item:
+   1. The clock moves on to the greatest time seen so far.
+   2. Every open session closes as idle if the clock is more than the gap past its end, or else as
+      too long if the clock is more than the longest span past its start.
+   3. The item joins its key's open session, or starts one, at the clock's time.
+   4. If that session now has the most items, it closes as full.
+
+   The rest close when the source ends. Sessions come out in the order in which they closed, and
+   those that close together in the order of their first items. No time overflows.
+8. I get each session as soon as the items read show that it has closed, without one more pull.
+9. Memory follows the sessions that I haven't been given yet. Nothing is kept for keys or items that
+   have gone by.
+10. An item's cost doesn't grow in proportion to the sessions that are open.
 
 ## Other rules
+The owner has settled these six:
+- The user keeps the source's state, and hands in its step with each request.
+- A failure is a pause: it reaches the caller, and asking again carries on.
+- The edits of a Scan's `update` that fails aren't undone.
+- An item whose function fails is never skipped.
+- A `must finish` type can't be an item.
+- In a zip of zips, a mismatch describes only the zip that found it.
+
+The rest:
 - Zip asks its left source first. After a mismatch, every later request fails in the same way,
   without reading.
-- In a zip of zips, a mismatch describes the zip that found it.
 - `collect`, `collect_into` and `next_where` remember nothing, so calling one again after the end
   asks the source again.
 - If a source fails during its turn in an interleave, it keeps the turn, and the others wait.
 - Items that a long stride skips are only pulled when the next window is asked for.
-- If a key, separator or combining function fails, it's given the same item on the next request.
+- If a key, time, separator or combining function fails, it's given the same item when it's next
+  called. A function that has answered for an item isn't asked about it again.
+- Sessions asks for an item's time before its key. If the key then fails, the sessions that the time
+  closed are given first, before the key is tried again.
 - A group's key is its first item's. A key that isn't equal to itself, such as NaN, groups nothing.
