@@ -17,6 +17,9 @@ must only panic explicitly
 
 part adaptors/chunks, adaptors/windows, adaptors/interleave
 part adaptors/intake, adaptors/groups, adaptors/split, adaptors/scan, adaptors/zip
+part adaptors/sessions, adaptors/session_table
+
+import sorted { SortedMap }
 
 // A number of items that can't be zero, such as the size of a chunk.
 pub type Length = Int where it >= 1

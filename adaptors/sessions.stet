@@ -1,0 +1,54 @@
+part of lazy
+
+// A stretch of time, in the same unit as the items' times.
+pub type TimeSpan = Int where it >= 0
+
+pub type CloseReason = idle | source_ended
+
+// One key's items, in the source's order. It's never empty. `start` and `end` are the clock at its
+// first and last items.
+pub data Session<K, T> { key: K, items: List<T>, start: Int, end: Int, reason: CloseReason }
+
+// Gathers each key's items into sessions, however the keys are mixed. Its clock is the greatest
+// time so far, and an item with an earlier time counts as happening at the clock.
+pub type Sessions<K: Key + Copy + Owned, T> {
+  internal intake: Intake<T> = Intake {},
+
+  // The waiting item has moved the clock, and still needs its key.
+  internal is_timed: Bool = false,
+  internal table: SessionTable<K, T>,
+}
+
+// A session closes once the clock is more than `idle_gap` past its end.
+pub fn Sessions.new(idle_gap: TimeSpan) -> Sessions<K, T> {
+  Sessions { table: SessionTable { limits: SessionLimits { idle_gap } } }
+}
+
+// Returns the next session to close. Those that close together come in the order of their first
+// items, and nothing is pulled while one is waiting. `time_of` and then `key_of` are called once
+// for each item, and again only if they failed.
+pub fn Sessions.next<K, T, E>(
+  edit self,
+  pull: fn() -> T? fails E,
+  key_of: fn(T) -> K fails E,
+  time_of: fn(T) -> Int fails E,
+) -> Session<K, T>? fails E {
+  while @table.closed.is_empty() {
+    @intake.fill(pull)
+    waiting = @intake.waiting else {
+      @table.close_all()
+      break
+    }
+
+    if not @is_timed {
+      @table.move_clock(time_of(waiting))
+      @is_timed = true
+    }
+
+    (item, key) = try @intake.next(pull, key_of)
+    @is_timed = false
+    @table.add(key, item)
+  }
+
+  @table.take_closed()
+}

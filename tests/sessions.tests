@@ -1,0 +1,132 @@
+import lazy { Session, Sessions }
+import ./helpers { Stalled, Stalls, watch }
+
+// The item "a10" has the key a and the time 10.
+fn key_of(item: Str) -> Text { copy item.first_bytes(1) }
+
+fn time_of(item: Str) -> Int {
+  item.trim_prefix(key_of(item)).to_int() else panic("no time")
+}
+
+fn describe(session: Session<Text, Text>) -> Text {
+  "[{session.items.join(" ")}] {session.reason.name} {session.start}..{session.end}"
+}
+
+// Describes each session, with how many answers the source had given by then. Its end is one.
+fn sessions_of(log: Str, take sessions: Sessions<Text, Text>) -> List<Text> {
+  var source = watch(log.words().map(word => copy word))
+  lazy.collect(() => {
+    session = try sessions.next(() => source.next(), item => key_of(item), item => time_of(item))
+    "{describe(session)} after {source.answers()}"
+  }) catch Stalled {
+    panic("this source has no stalls")
+  }
+}
+
+expect sessions_of("", Sessions(10)).is_empty()
+
+test "a session closes when any key's item shows that it has gone quiet" {
+  expect sessions_of("a0 b1 a10 b12 a21 a22", Sessions(10)) == [
+    "[b1] idle 1..1 after 4",
+    "[a0 a10] idle 0..10 after 5",
+    "[b12] source_ended 12..12 after 7",
+    "[a21 a22] source_ended 21..22 after 7",
+  ]
+}
+
+test "a late item counts as happening at the clock" {
+  expect sessions_of("a100 b120 a105 b90 a130 c131", Sessions(10)) == [
+    "[a100] idle 100..100 after 2",
+    "[b120 b90] idle 120..120 after 6",
+    "[a105 a130] source_ended 120..130 after 7",
+    "[c131] source_ended 131..131 after 7",
+  ]
+}
+
+test "after a wildly future time, no later session goes idle" {
+  expect sessions_of("a0 b9000 a1 a500", Sessions(10)) == [
+    "[a0] idle 0..0 after 2",
+    "[b9000] source_ended 9000..9000 after 5",
+    "[a1 a500] source_ended 9000..9000 after 5",
+  ]
+}
+
+test "the smallest and largest times don't overflow" {
+  (least, most) = (Int.min_value(), Int.max_value())
+  expect sessions_of("a{least} a-1 a{most}", Sessions(most))
+    == ["[a{least} a-1] idle {least}..-1 after 3", "[a{most}] source_ended {most}..{most} after 4"]
+
+  expect sessions_of("a{least} a{most}", Sessions(most))
+    == ["[a{least}] idle {least}..{least} after 2", "[a{most}] source_ended {most}..{most} after 3"]
+}
+
+type Culprit = source | key | time
+
+// What each of `count` requests gives, and how often each function was called.
+data Requests { answers: List<Text> = [], key_calls: Int = 0, time_calls: Int = 0 }
+
+fn ask(count: Int, source_plan: [Bool], key_plan: [Bool], time_plan: [Bool]) -> Requests {
+  var source = watch<Text>(["a0", "b1", "c50"], source_plan), sessions = Sessions<Text, Text>(10)
+  var key_stalls = Stalls { plan: key_plan }, time_stalls = Stalls { plan: time_plan }
+  var requests = Requests {}
+  for _ in 0..count {
+    answer = sessions.next(
+      () => source.next() catch Stalled { fail Culprit.source },
+      item => {
+        requests.key_calls += 1
+        key_stalls.pass() catch Stalled { fail Culprit.key }
+        key_of(item)
+      },
+      item => {
+        requests.time_calls += 1
+        time_stalls.pass() catch Stalled { fail Culprit.time }
+        time_of(item)
+      },
+    ) catch culprit {
+      requests.answers.push("{culprit.name} failed")
+      continue
+    }
+
+    requests.answers.push(answer.map(session => describe(session)) else "none")
+  }
+
+  requests
+}
+
+test "a failure is a pause, and only the function that failed is called again" {
+  requests = ask(6, source_plan: [false, true], key_plan: [], time_plan: [false, false, true])
+  expect requests.answers == [
+    "source failed",
+    "time failed",
+    "[a0] idle 0..0",
+    "[b1] idle 1..1",
+    "[c50] source_ended 50..50",
+    "none",
+  ]
+
+  expect requests.key_calls == 3 and requests.time_calls == 4
+}
+
+test "a key that keeps failing doesn't hold back the sessions that its item's time closed" {
+  requests = ask(6, source_plan: [], key_plan: [false, false, true, true], time_plan: [])
+  expect requests.answers == [
+    "key failed",
+    "[a0] idle 0..0",
+    "[b1] idle 1..1",
+    "key failed",
+    "[c50] source_ended 50..50",
+    "none",
+  ]
+
+  expect requests.key_calls == 5 and requests.time_calls == 3
+}
+
+test "handing in an ended source flushes every session" {
+  var source = watch<Int>([1, 2, 3, 4], stalls: [false, false, false, true])
+  var sessions = Sessions<Int, Int>(10)
+  expect sessions.next(() => source.next(), n => n % 2, n => n) fails Stalled {}
+  expect lazy.collect(() => sessions.next(() => none, n => n % 2, n => n)) == [
+    Session { key: 1, items: [1, 3], start: 1, end: 3, reason: :source_ended },
+    Session { key: 0, items: [2], start: 2, end: 2, reason: :source_ended },
+  ]
+}
