@@ -1,6 +1,6 @@
 part of lazy
 
-internal data SessionLimits { idle_gap: TimeSpan }
+internal data SessionLimits { idle_gap: TimeSpan, longest_span: TimeSpan?, most_items: Length? }
 
 // `first` is its first item's position in the source.
 internal data OpenSession<T> { first: Int, items: List<T>, start: Int, end: Int }
@@ -17,41 +17,70 @@ internal data SessionTable<K: Key + Copy + Owned, T> {
   // visits the sessions that it closes.
   due: SortedMap<(Int, Int), K> = SortedMap.new(),
 
-  // The closed sessions, in the order in which they're to be given.
+  // The closed sessions, in the order in which they're to be given. No item is read until it's
+  // empty, so it only has those that one item closed, or that the source's end did.
   closed: SortedMap<Int, Session<K, T>> = SortedMap.new(),
 }
 
-// The last time at which the session is still open. No clock can pass the largest Int, so that
-// stands exactly for any later deadline.
-fn SessionLimits.deadline<T>(self, session: OpenSession<T>) -> Int {
+// The last time at which the session isn't idle. No clock can pass the largest Int, so that stands
+// exactly for any later time.
+fn SessionLimits.idle_after<T>(self, session: OpenSession<T>) -> Int {
   session.end.saturating_add(@idle_gap)
+}
+
+// The last time at which the session is neither idle nor too long.
+fn SessionLimits.deadline<T>(self, session: OpenSession<T>) -> Int {
+  span = @longest_span else return @idle_after(session)
+  min(@idle_after(session), session.start.saturating_add(span))
+}
+
+fn OpenSession.close<T, K>(take self, take key: K, reason: CloseReason) -> Session<K, T> {
+  Session { key, items: @items, start: @start, end: @end, reason }
 }
 
 // Moves the clock on to `time`, if that's later, and closes the sessions that it leaves behind.
 fn SessionTable.move_clock(edit self, time: Int) {
   @clock = max(@clock, time)
-  while @due.first() is some(soonest) and soonest.key.0 < @clock { @close_soonest(:idle) }
+  while @due.first() is some(soonest) and soonest.key.0 < @clock {
+    (key, session) = @remove_soonest()
+    reason: CloseReason = if @clock > @limits.idle_after(session) { :idle } else { :too_long }
+    _ = @closed.put(session.first, session.close(key, reason))
+  }
 }
 
 fn SessionTable.close_all(edit self) {
-  while not @due.is_empty() { @close_soonest(:source_ended) }
+  while not @due.is_empty() {
+    (key, session) = @remove_soonest()
+    _ = @closed.put(session.first, session.close(key, :source_ended))
+  }
 }
 
-fn SessionTable.close_soonest(edit self, reason: CloseReason) {
+fn SessionTable.remove_soonest(edit self) -> (K, OpenSession<T>) {
   soonest = @due.pop_first() else panic("a session is open")
-  key = take soonest.value
-  OpenSession { first, items, start, end } = @open.swap_remove(key) else panic("a due key is open")
-  _ = @closed.put(first, Session { key, items, start, end, reason })
+  session = @remove_open(soonest.value)
+  (take soonest.value, session)
 }
 
-// Adds an item to its key's open session, or starts one.
+fn SessionTable.remove_open(edit self, key: K) -> OpenSession<T> {
+  @open.swap_remove(key) else panic("the key has an open session")
+}
+
+// Adds an item to its key's open session, or starts one, and closes the session if that fills it.
 fn SessionTable.add(edit self, take key: K, take item: T) {
   fresh = OpenSession<T> { first: @item_count, items: [], start: @clock, end: @clock }
   edit session = @open.get_or_insert(key, fresh)
   if not session.items.is_empty() { _ = @due.remove((@limits.deadline(session), session.first)) }
   session.items.push(item)
   session.end = @clock
-  _ = @due.put((@limits.deadline(session), session.first), key)
+
+  if @limits.most_items is some(most) and session.items.size == most {
+    // It goes by its last item, to come after any session that this item's time closed.
+    full = @remove_open(key)
+    _ = @closed.put(@item_count, full.close(key, :full))
+  } else {
+    _ = @due.put((@limits.deadline(session), session.first), key)
+  }
+
   @item_count += 1
 }
 

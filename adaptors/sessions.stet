@@ -3,7 +3,7 @@ part of lazy
 // A stretch of time, in the same unit as the items' times.
 pub type TimeSpan = Int where it >= 0
 
-pub type CloseReason = idle | source_ended
+pub type CloseReason = idle | too_long | full | source_ended
 
 // One key's items, in the source's order. It's never empty. `start` and `end` are the clock at its
 // first and last items.
@@ -19,9 +19,14 @@ pub type Sessions<K: Key + Copy + Owned, T> {
   internal table: SessionTable<K, T>,
 }
 
-// A session closes once the clock is more than `idle_gap` past its end.
-pub fn Sessions.new(idle_gap: TimeSpan) -> Sessions<K, T> {
-  Sessions { table: SessionTable { limits: SessionLimits { idle_gap } } }
+// A session closes once the clock is more than `idle_gap` past its end, or more than `longest_span`
+// past its start, or as soon as it has `most_items`.
+pub fn Sessions.new(
+  idle_gap: TimeSpan,
+  longest_span: TimeSpan? = none,
+  most_items: Length? = none,
+) -> Sessions<K, T> {
+  Sessions { table: SessionTable { limits: SessionLimits { idle_gap, longest_span, most_items } } }
 }
 
 // Returns the next session to close. Those that close together come in the order of their first
