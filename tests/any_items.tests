@@ -1,5 +1,5 @@
 // The adaptors take items that borrow, that can't be copied, or that are optional themselves.
-import lazy { Chunks, Groups, Interleave, Scan, Split, Windows, Zip }
+import lazy { Chunks, Groups, Interleave, Scan, Sessions, Split, Windows, Zip }
 
 test "items may borrow from the text that's being read" {
   text: Text = "to be . or not"
@@ -22,6 +22,10 @@ test "items may borrow from the text that's being read" {
   var for_scan = text.words(), scan = Scan<Int, Str>(0)
   sizes = lazy.collect(() => scan.next(() => for_scan.next(), (size, word) => size + word.size))
   expect sizes == [2, 4, 5, 7, 10]
+
+  var for_sessions = text.words(), sessions = Sessions<Int, Str>(0)
+  visits = lazy.collect(() => sessions.next(() => for_sessions.next(), word => word.size, _ => 0))
+  expect visits.map(visit => visit.items) == [["to", "be", "or"], ["."], ["not"]]
 
   var for_zip = text.words(), again = text.words(), turns = Interleave(1), zip = Zip<Str, Str>()
   expect zip.next(() => for_zip.next(), () => turns.next(_ => again.next())) == ("to", "to")
@@ -46,6 +50,10 @@ test "items needn't be copyable" {
   expect groups.next(() => issue(edit last), t => t.number / 9).map(g => numbers(g.items)) == [7, 8]
   expect scan.next(() => issue(edit last), (sum, ticket) => sum + ticket.number) == 10
   expect zip.next(() => turns.next(_ => issue(edit last)), () => 0).map(pair => pair.0.number) == 11
+
+  var sessions = Sessions<Int, Ticket>(2, most_items: 2)
+  session = sessions.next(() => issue(edit last), t => t.number % 2, t => t.number)
+  expect session.map(s => numbers(s.items)) == [12, 14]
 }
 
 // This wouldn't compile if `next_with` copied the value, which takes time for each item.
@@ -76,6 +84,12 @@ test "an item that's none isn't taken for the end" {
   var groups = Groups<Int?, Int?>()
   runs = lazy.collect(() => groups.next(() => queue.pop_front(), n => n))
   expect runs.map(run => run.key) == [none, 1, none]
+
+  queue = gaps()
+  var sessions = Sessions<Int?, Int?>(0)
+  visits = lazy.collect(() => sessions.next(() => queue.pop_front(), n => n, _ => 0))
+  expect visits.map(visit => visit.key) == [none, 1]
+  expect visits.map(visit => visit.items) == [[none, none], [1]]
 
   queue = gaps()
   var scan = Scan<Int?, Int?>(0)

@@ -1,5 +1,5 @@
 // Adaptors stacked on each other.
-import lazy { Chunks, Groups, Scan, Windows }
+import lazy { Chunks, Groups, Scan, Sessions, Windows }
 import ./helpers { Stalled, Stalls, Watched, retry, watch }
 
 // Sums each pair of samples, gathers the runs of odd or even sums, and totals how much each run's
@@ -73,6 +73,17 @@ test "ending a broken source at the innermost adaptor flushes the whole stack" (
 
   lazy.collect_into(edit found, () => pages.next(() => rows.next(() => none)))
   expect found.flat_map(page => page.flat_map(row => row)) == items
+}
+
+test "sessions stack over one adaptor and under another" (stalls: List<Bool>) {
+  var source = watch<Int>([7, 0, 8, 1, 7, 2, 8, 20, 7, 21], stalls), found = List<List<List<Int>>>()
+  var rows = Chunks<Int>(2), sessions = Sessions<Int, List<Int>>(10), pages = Chunks<List<Int>>(3)
+  retry(() => lazy.collect_into(edit found, () => pages.next(() => {
+    session = try sessions.next(() => rows.next(() => source.next()), row => row[0], row => row[1])
+    session.items.map(row => row[1])
+  })))
+
+  expect found == [[[0, 2], [1], [20]], [[21]]]
 }
 
 // This is README.md's way to change items with a function that may fail.
