@@ -13,6 +13,9 @@ internal data SessionTable<K: Key + Copy + Owned, T> {
   item_count: Int = 0,
   open: Map<K, OpenSession<T>> = Map(),
 
+  // The largest that `open` has been since it last gave back its spare room.
+  most_open: Size = 0,
+
   // Each open session's key, by its deadline and then its `first`, so that moving the clock only
   // visits the sessions that it closes.
   due: SortedMap<(Int, Int), K> = SortedMap.new(),
@@ -62,7 +65,16 @@ fn SessionTable.remove_soonest(edit self) -> (K, OpenSession<T>) {
 }
 
 fn SessionTable.remove_open(edit self, key: K) -> OpenSession<T> {
-  @open.swap_remove(key) else panic("the key has an open session")
+  @most_open = max(@most_open, @open.size)
+  session = @open.swap_remove(key) else panic("the key has an open session")
+
+  // A crowd's room leaves with it. Waiting until most have gone spreads the cost over them.
+  if @open.size < @most_open / 4 {
+    @open.shrink_to_fit()
+    @most_open = @open.size
+  }
+
+  session
 }
 
 // Adds an item to its key's open session, or starts one, and closes the session if that fills it.

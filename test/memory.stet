@@ -1,6 +1,6 @@
 // Checks that memory follows the piece in hand. The laws count items, so they can't see a list's
 // spare room or a leak. This watches the process's peak instead.
-import lazy { Chunks, Groups, Interleave, Scan, Split, Windows, Zip }
+import lazy { Chunks, Groups, Interleave, Scan, Sessions, Split, Windows, Zip }
 import unix { Process }
 
 // Keeping even one byte for each request would go well past the allowance.
@@ -66,6 +66,17 @@ fn check_long_sources(meter: Meter) {
   var groups = Groups<Int, Item>()
   meter.check_flat("groups", () => groups.next(() => source.next(), item => item.number / 3))
 
+  // Key 0 keeps filling its sessions, and each other key is seen once and goes idle.
+  var sessions = Sessions<Int, Item>(4, most_items: 3)
+  meter.check_flat(
+    "sessions",
+    () => sessions.next(
+      () => source.next(),
+      item => if item.number % 2 == 0 { 0 } else { item.number },
+      item => item.number,
+    ),
+  )
+
   var split = Split<Item>()
   meter.check_flat("split", () => split.next(() => source.next(), item => item.number % 3 == 0))
 
@@ -125,6 +136,23 @@ fn check_room_is_given_back(meter: Meter) {
   meter.check("after large pieces")
 }
 
+// So does a crowd's room, even if one session stays open throughout.
+fn check_crowds_leave(meter: Meter) {
+  crowd = 5000
+  var all_sessions = List.filled(200, Sessions<Int, Int>(1))
+  for edit sessions in all_sessions {
+    var last = 0
+    gone = lazy.collect(
+      () => sessions.next(() => count_up(edit last), n => min(n, crowd + 1), n => max(n, crowd)),
+      limit: crowd,
+    )
+
+    if gone.size != crowd or last != crowd + 2 { panic("a crowd didn't leave together") }
+  }
+
+  meter.check("after crowds")
+}
+
 // Shows that the meter sees what's held. A process can start with its parent's peak, which would
 // hide any growth below that.
 fn check_meter(meter: Meter) {
@@ -138,5 +166,6 @@ fn main() {
   check_long_sources(meter)
   check_long_skips(meter)
   check_room_is_given_back(meter)
+  check_crowds_leave(meter)
   check_meter(meter)
 }
