@@ -1,18 +1,27 @@
 // A program that uses the package. It groups a log's lines into sessions, and then watches an
 // endless signal until its moving average crosses a limit.
-import lazy { Groups, Windows }
+import lazy { Sessions, Windows }
 
+// Each line begins with its minute and its visitor.
 const log = """
-  ann signed in
-  ann opened the report
-  bob signed in
-  ann signed out
+  0 ann signed in
+  1 bob signed in
+  4 ann opened the report
+  12 bob signed out
+  50 ann opened the report
+  52 ann signed out
   """
 
+data BadLine { line: Text }
+
+fn minute_of(line: Str) -> Int { line.cut(' ').0.to_int() else fail BadLine { line } }
+fn visitor_of(line: Str) -> Text { line.words().get(1) else fail BadLine { line } }
+
 fn print_sessions() {
-  var lines = log.split('\n'), sessions = Groups<Text, Str>()
-  while sessions.next(() => lines.next(), line => copy line.cut(' ').0) is some(session) {
-    Console.print("{session.key}: {session.items.size.with_noun("line", "lines")}")
+  var lines = log.split('\n'), sessions = Sessions<Text, Str>(idle_gap: 30)
+  while sessions.next(() => lines.next(), visitor_of, minute_of) is some(session) {
+    size = session.items.size.with_noun("line", "lines")
+    Console.print("{session.key}: {size}, {session.start} to {session.end}, {session.reason.name}")
   }
 }
 
