@@ -44,24 +44,22 @@ fn OpenSession.close<T, K>(take self, take key: K, reason: CloseReason) -> Sessi
 // Moves the clock on to `time`, if that's later, and closes the sessions that it leaves behind.
 fn SessionTable.move_clock(edit self, time: Int) {
   @clock = max(@clock, time)
-  while @due.first() is some(soonest) and soonest.key.0 < @clock {
-    (key, session) = @remove_soonest()
-    reason: CloseReason = if @clock > @limits.idle_after(session) { :idle } else { :too_long }
-    _ = @closed.put(session.first, session.close(key, reason))
+  @close_due(has_ended: false)
+}
+
+// Closes the sessions whose deadlines have passed, or all of them if the source has ended.
+fn SessionTable.close_due(edit self, has_ended: Bool) {
+  while @due.first() is some(soonest) and (has_ended or soonest.key.0 < @clock) {
+    @close_soonest(has_ended)
   }
 }
 
-fn SessionTable.close_all(edit self) {
-  while not @due.is_empty() {
-    (key, session) = @remove_soonest()
-    _ = @closed.put(session.first, session.close(key, :source_ended))
-  }
-}
-
-fn SessionTable.remove_soonest(edit self) -> (K, OpenSession<T>) {
+fn SessionTable.close_soonest(edit self, has_ended: Bool) {
   soonest = @due.pop_first() else panic("a session is open")
   session = @remove_open(soonest.value)
-  (take soonest.value, session)
+  is_idle = @clock > @limits.idle_after(session)
+  reason: CloseReason = if has_ended { :source_ended } else if is_idle { :idle } else { :too_long }
+  _ = @closed.put(session.first, session.close(take soonest.value, reason))
 }
 
 fn SessionTable.remove_open(edit self, key: K) -> OpenSession<T> {

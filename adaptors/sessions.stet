@@ -41,7 +41,7 @@ pub fn Sessions.next<K, T, E>(
   while @table.closed.is_empty() {
     @intake.fill(pull)
     waiting = @intake.waiting else {
-      @table.close_all()
+      @table.close_due(has_ended: true)
       break
     }
 
