@@ -17,7 +17,7 @@ must only panic explicitly
 
 part adaptors/chunks, adaptors/windows, adaptors/interleave
 part adaptors/intake, adaptors/groups, adaptors/split, adaptors/scan, adaptors/zip
-part adaptors/sessions, adaptors/session_table
+part adaptors/sessions, adaptors/session_table, laws/session_steps, laws/session_table
 
 import sorted { SortedMap }
 

@@ -23,6 +23,9 @@ internal data SessionTable<K: Key + Copy + Owned, T> {
   // The closed sessions, in the order in which they're to be given. No item is read until it's
   // empty, so it only has those that one item closed, or that the source's end did.
   closed: SortedMap<Int, Session<K, T>> = SortedMap.new(),
+
+  // The list version's state after the same steps, which is never built.
+  model: ProofOnly<Visits<K, T>> = proof_only(Visits {}),
 }
 
 // The last time at which the session isn't idle. No clock can pass the largest Int, so that stands
@@ -43,18 +46,39 @@ fn OpenSession.close<T, K>(take self, take key: K, reason: CloseReason) -> Sessi
 
 // Moves the clock on to `time`, if that's later, and closes the sessions that it leaves behind.
 fn SessionTable.move_clock(edit self, time: Int) {
+  proved require @follows_model() and @closed.is_empty()
+  claim @follows_model() and @given() == old @given() and @limits == old @limits
+  claim identical(@model, (old @model).after_time(@limits, time))
+  claim every entry in @closed.entries() { entry.key < @item_count }
+
   @clock = max(@clock, time)
+  @model = proof_only(Visits { ..@model, clock: @clock })
   @close_due(has_ended: false)
 }
 
 // Closes the sessions whose deadlines have passed, or all of them if the source has ended.
 fn SessionTable.close_due(edit self, has_ended: Bool) {
+  proved require @follows_model() and @closed.is_empty()
+  claim @follows_model() and @given() == old @given() and @limits == old @limits
+  claim identical(@model, (old @model).after_closing(@limits, has_ended))
+  claim every entry in @closed.entries() { entry.key < @item_count }
+
   while @due.first() is some(soonest) and (has_ended or soonest.key.0 < @clock) {
+    invariant @is_closing(has_ended)
+    decreases @open.size
+
     @close_soonest(has_ended)
   }
+
+  proof @has_closed_all(has_ended)
+  @model = proof_only(@model.after_closing(@limits, has_ended))
 }
 
 fn SessionTable.close_soonest(edit self, has_ended: Bool) {
+  proved require @is_closing(has_ended)
+  proved require @due.first() is some(entry) and (has_ended or entry.key.0 < @clock)
+  claim @is_closing(has_ended) and @open.size < old @open.size
+
   soonest = @due.pop_first() else panic("a session is open")
   session = @remove_open(soonest.value)
   is_idle = @clock > @limits.idle_after(session)
@@ -77,6 +101,12 @@ fn SessionTable.remove_open(edit self, key: K) -> OpenSession<T> {
 
 // Adds an item to its key's open session, or starts one, and closes the session if that fills it.
 fn SessionTable.add(edit self, take key: K, take item: T) {
+  proved require @follows_model()
+  proved require every entry in @closed.entries() { entry.key < @item_count }
+  claim @follows_model() and @given() == old @given() and @limits == old @limits
+  claim identical(@model, (old @model).after_item(@limits, old key, old item))
+
+  @model = proof_only(@model.after_item(@limits, key, item))
   fresh = OpenSession<T> { first: @item_count, items: [], start: @clock, end: @clock }
   edit session = @open.get_or_insert(key, fresh)
   if not session.items.is_empty() { _ = @due.remove((@limits.deadline(session), session.first)) }
@@ -85,16 +115,28 @@ fn SessionTable.add(edit self, take key: K, take item: T) {
 
   if @limits.most_items is some(most) and session.items.size == most {
     // It goes by its last item, to come after any session that this item's time closed.
-    full = @remove_open(key)
-    _ = @closed.put(@item_count, full.close(key, :full))
+    full = @remove_open(key).close(key, :full)
+    spec last = sorted.Entry { key: @item_count, value: full }
+    _ = @closed.put(@item_count, full)
+    proof goes_last(old @closed, @closed, last)
+    prove identical(@model.closed, (old @model).closed + [last.value.visit(last.key)])
+    prove identical(@waiting(), (old self).waiting() + [last.value.visit(last.key)])
   } else {
     _ = @due.put((@limits.deadline(session), session.first), key)
   }
 
   @item_count += 1
+  proof @stays_indexed(old self, old key)
+  proof @has_joined(old self, old key, old item)
 }
 
 fn SessionTable.take_closed(edit self) -> Session<K, T>? {
+  proved require @follows_model()
+  claim @follows_model()
+  claim (result is none) == (old @given() == @model.closed.size)
+  claim @given() == old @given() + Int(result is not none)
+  claim if result is some(session) { @model.closed[old @given()].describes(session) }
+
   entry = try @closed.pop_first()
   take entry.value
 }

@@ -16,8 +16,9 @@ pub type Sessions<K: Key + Copy + Owned, T> {
 
   // The waiting item has moved the clock, and still needs its key.
   internal is_timed: Bool = false,
-  internal table: SessionTable<K, T>,
+  internal readonly table: SessionTable<K, T>,
 }
+  claim @table.follows_model()
 
 // A session closes once the clock is more than `idle_gap` past its end, or more than `longest_span`
 // past its start, or as soon as it has `most_items`.

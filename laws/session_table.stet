@@ -1,0 +1,212 @@
+part of lazy
+
+// What it means for a SessionTable to follow the list version, and the lemmas that show it does.
+
+spec fn OpenSession.visit<T, K>(self, key: K) -> Visit<K, T> {
+  Visit { key, items: @items, start: @start, end: @end, reason: :source_ended, rank: @first }
+}
+
+spec fn Session.visit<K, T>(self, rank: Int) -> Visit<K, T> {
+  Visit { key: @key, items: @items, start: @start, end: @end, reason: @reason, rank }
+}
+
+// The closed sessions that haven't been given yet.
+spec fn SessionTable.waiting(self) -> List<Visit<K, T>> {
+  @closed.entries().map(entry => entry.value.visit(entry.key))
+}
+
+// How many sessions have been given.
+internal spec fn SessionTable.given(self) -> Int { @model.closed.size - @closed.entries().size }
+
+// `due` has one entry for each open session, and no other.
+spec fn SessionTable.is_indexed(self) -> Bool {
+  @due.is_valid()
+    and (every key, session in @open {
+      @due.get((@limits.deadline(session), session.first)) == key
+    })
+    and every entry in @due.entries() {
+      @open.get(entry.value) is some(session)
+        and entry.key == (@limits.deadline(session), session.first)
+    }
+}
+
+spec fn Visits.is_in_order<K: Key, T>(self) -> Bool {
+  @item_count >= 0
+    and (every visit in @open { visit.rank < @item_count and visit.items.size > 0 })
+    and every j in 0..@open.size {
+      every i in 0..j {
+        @open[i].rank < @open[j].rank and @open[i].key != @open[j].key
+      }
+    }
+}
+
+spec fn SessionTable.opens_only(self, visits: [Visit<K, T>]) -> Bool {
+  every key, session in @open {
+    any visit in visits { identical(visit, session.visit(key)) }
+  }
+}
+
+spec fn SessionTable.opens_all(self, visits: [Visit<K, T>]) -> Bool {
+  every visit in visits {
+    @open.get(visit.key) is some(session) and identical(visit, session.visit(visit.key))
+  }
+}
+
+// The table holds the model's open sessions, and the closed ones that haven't been given.
+internal spec fn SessionTable.follows_model(self) -> Bool {
+  @clock == @model.clock
+    and @item_count == @model.item_count
+    and @model.is_in_order()
+    and @is_indexed()
+    and @opens_only(@model.open)
+    and @opens_all(@model.open)
+    and @closed.is_valid()
+    and @given() >= 0
+    and identical(@waiting(), @model.closed[@given()..])
+}
+
+// Partway through `close_due`, each of the model's open sessions is still open, or rightly closed.
+spec fn SessionTable.is_closing(self, has_ended: Bool) -> Bool {
+  @clock == @model.clock
+    and @model.is_in_order()
+    and @is_indexed()
+    and @closed.is_valid()
+    and @opens_only(@model.open)
+    and (every visit in @model.open {
+      if @open.get(visit.key) is some(session) {
+        identical(visit, session.visit(visit.key))
+      } else {
+        visit.closes(@limits, @clock, has_ended)
+          and Int.min_value() <= visit.rank <= Int.max_value()
+          and @closed.has(visit.rank)
+      }
+    })
+    and every entry in @closed.entries() {
+      any visit in @model.open {
+        not @open.has(visit.key)
+          and identical(entry.value.visit(entry.key), visit.closed(@limits, @clock, has_ended))
+      }
+    }
+}
+
+// Once nothing more is due, the table has closed just what the model closes, in the same order.
+proof fn SessionTable.has_closed_all(self, has_ended: Bool) {
+  spec after = @model.after_closing(@limits, has_ended)
+
+  require @is_closing(has_ended)
+  require every entry in @due.entries() { not has_ended and entry.key.0 >= @clock }
+
+  claim after.is_in_order() and @opens_only(after.open) and @opens_all(after.open)
+  claim identical(after.closed, @model.closed + @waiting())
+  claim every entry in @closed.entries() { entry.key < @model.item_count }
+
+  prove every key, session in @open { not session.visit(key).closes(@limits, @clock, has_ended) }
+  prove every visit in @model.open {
+    @open.has(visit.key) != visit.closes(@limits, @clock, has_ended)
+  }
+
+  filter_is(@model.open, visit => visit.closes(@limits, @clock, has_ended))
+  filter_is(@model.open, visit => not visit.closes(@limits, @clock, has_ended))
+  spec closing = @model.open.filter(visit => visit.closes(@limits, @clock, has_ended))
+  spec expected = closing.map(visit => visit.closed(@limits, @clock, has_ended))
+  @closed.is_ascending_when_valid()
+  prove @waiting().strictly_sorted((a, b) => a.rank < b.rank)
+  prove closing.strictly_sorted((a, b) => a.rank < b.rank)
+  prove expected.strictly_sorted((a, b) => a.rank < b.rank)
+  prove every found in @waiting() {
+    any visit in expected { identical(visit, found) }
+  }
+
+  prove every visit in expected {
+    any found in @waiting() { identical(visit, found) }
+  }
+
+  same_members_sorted(@waiting(), expected, (a, b) => a.rank < b.rank)
+}
+
+// A session that's filed after all the others is the last to be given.
+proof fn goes_last<K, T>(
+  was: SortedMap<Int, Session<K, T>>,
+  now: SortedMap<Int, Session<K, T>>,
+  last: sorted.Entry<Int, Session<K, T>>,
+) {
+  require was.is_valid()
+    and now.is_valid()
+    and sorted.gained_only(now.entries(), was.entries(), last)
+  require every entry in was.entries() { entry.key < last.key }
+  claim identical(now.entries(), was.entries() + [last])
+
+  was.is_ascending_when_valid()
+  now.is_ascending_when_valid()
+  same_members_sorted(now.entries(), was.entries() + [last], (a, b) => a.key < b.key)
+}
+
+// Where a key's session is filed in `due`, if it has one.
+spec fn SessionTable.place_of(self, key: K) -> (Int, Int)? {
+  session = try @open.get(key)
+  (@limits.deadline(session), session.first)
+}
+
+// The table differs from `was` only in this key's open session.
+spec fn SessionTable.only_changes(self, was: SessionTable<K, T>, key: K) -> Bool {
+  @limits == was.limits and every other: K {
+    other == key or identical(@open.get(other), was.open.get(other))
+  }
+}
+
+// Moving a key's entry in `due` along with its session keeps the two in step.
+proof fn SessionTable.stays_indexed(self, was: SessionTable<K, T>, key: K) {
+  require was.follows_model() and @only_changes(was, key) and @due.is_valid()
+  require if @open.get(key) is some(session) {
+    session.first == if was.open.get(key) is some(before) { before.first } else { was.item_count }
+  }
+
+  require every place: (Int, Int) {
+    identical(
+      @due.value_of(place),
+      if @place_of(key) == place {
+        some(key)
+      } else if was.place_of(key) == place {
+        none
+      } else {
+        was.due.value_of(place)
+      },
+    )
+  }
+
+  claim @is_indexed()
+
+  prove every _, session in was.open { session.first < was.item_count }
+  prove every other, session in was.open {
+    other == key or was.open.get(key) is not some(before) or before.first != session.first
+  }
+
+  prove every other, session in @open {
+    @due.get((@limits.deadline(session), session.first)) == other
+  }
+
+  prove every entry in @due.entries() { identical(@due.value_of(entry.key), some(entry.value)) }
+}
+
+// The key's session is the one that steps 3 and 4 leave, so all of the open sessions are.
+proof fn SessionTable.has_joined(self, was: SessionTable<K, T>, key: K, item: T) {
+  spec after = was.model.after_item(was.limits, key, item)
+
+  require was.follows_model() and @only_changes(was, key)
+  require if @open.get(key) is some(session) {
+    any visit in after.open { identical(visit, session.visit(key)) }
+  } else {
+    every visit in after.open { visit.key != key }
+  }
+
+  claim after.is_in_order() and @opens_only(after.open) and @opens_all(after.open)
+
+  prove after.is_in_order()
+  prove every visit in after.open {
+    visit.key == key or any each in was.model.open { identical(each, visit) }
+  }
+
+  prove every visit in was.model.open {
+    visit.key == key or any each in after.open { identical(each, visit) }
+  }
+}
