@@ -3,6 +3,7 @@ import ./laws/chunks
 import ./laws/windows
 import ./laws/groups
 import ./laws/group_keys
+import ./laws/sessions
 import ./laws/split
 import ./laws/scan
 import ./laws/zip

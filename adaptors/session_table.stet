@@ -49,7 +49,8 @@ fn SessionTable.move_clock(edit self, time: Int) {
   proved require @follows_model() and @closed.is_empty()
   claim @follows_model() and @given() == old @given() and @limits == old @limits
   claim identical(@model, (old @model).after_time(@limits, time))
-  claim every entry in @closed.entries() { entry.key < @item_count }
+  claim @can_close_another()
+  claim never panics
 
   @clock = max(@clock, time)
   @model = proof_only(Visits { ..@model, clock: @clock })
@@ -61,7 +62,8 @@ fn SessionTable.close_due(edit self, has_ended: Bool) {
   proved require @follows_model() and @closed.is_empty()
   claim @follows_model() and @given() == old @given() and @limits == old @limits
   claim identical(@model, (old @model).after_closing(@limits, has_ended))
-  claim every entry in @closed.entries() { entry.key < @item_count }
+  claim @can_close_another()
+  claim never panics
 
   while @due.first() is some(soonest) and (has_ended or soonest.key.0 < @clock) {
     invariant @is_closing(has_ended)
@@ -75,9 +77,11 @@ fn SessionTable.close_due(edit self, has_ended: Bool) {
 }
 
 fn SessionTable.close_soonest(edit self, has_ended: Bool) {
+  require not @due.is_empty()
   proved require @is_closing(has_ended)
   proved require @due.first() is some(entry) and (has_ended or entry.key.0 < @clock)
   claim @is_closing(has_ended) and @open.size < old @open.size
+  claim never panics
 
   soonest = @due.pop_first() else panic("a session is open")
   session = @remove_open(soonest.value)
@@ -87,6 +91,9 @@ fn SessionTable.close_soonest(edit self, has_ended: Bool) {
 }
 
 fn SessionTable.remove_open(edit self, key: K) -> OpenSession<T> {
+  proved require @open.has(key)
+  claim never panics
+
   @most_open = max(@most_open, @open.size)
   session = @open.swap_remove(key) else panic("the key has an open session")
 
@@ -101,15 +108,17 @@ fn SessionTable.remove_open(edit self, key: K) -> OpenSession<T> {
 
 // Adds an item to its key's open session, or starts one, and closes the session if that fills it.
 fn SessionTable.add(edit self, take key: K, take item: T) {
-  proved require @follows_model()
-  proved require every entry in @closed.entries() { entry.key < @item_count }
+  require @item_count < Int.max_value()
+  proved require @follows_model() and @can_close_another()
   claim @follows_model() and @given() == old @given() and @limits == old @limits
   claim identical(@model, (old @model).after_item(@limits, old key, old item))
+  claim never panics
 
   @model = proof_only(@model.after_item(@limits, key, item))
   fresh = OpenSession<T> { first: @item_count, items: [], start: @clock, end: @clock }
   edit session = @open.get_or_insert(key, fresh)
   if not session.items.is_empty() { _ = @due.remove((@limits.deadline(session), session.first)) }
+  prove @due.size == @open.size - 1
   session.items.push(item)
   session.end = @clock
 

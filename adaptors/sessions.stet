@@ -51,6 +51,7 @@ pub fn Sessions.next<K, T, E>(
       @is_timed = true
     }
 
+    if @table.item_count == Int.max_value() { panic("the count of items overflowed") }
     (item, key) = try @intake.next(pull, key_of)
     @is_timed = false
     @table.add(key, item)

@@ -61,8 +61,30 @@ internal spec fn SessionTable.follows_model(self) -> Bool {
     and @opens_only(@model.open)
     and @opens_all(@model.open)
     and @closed.is_valid()
+    and @due.size == @open.size
     and @given() >= 0
     and identical(@waiting(), @model.closed[@given()..])
+}
+
+// It has no state but these fields. One that's added has to keep its default, or be bounded here.
+internal spec fn Sessions.holds_nothing_else(self) -> Bool {
+  identical(self, Sessions { intake: @intake, is_timed: @is_timed, table: @table })
+    and identical(@table, SessionTable {
+      limits: @table.limits,
+      clock: @table.clock,
+      item_count: @table.item_count,
+      open: @table.open,
+      most_open: @table.most_open,
+      due: @table.due,
+      closed: @table.closed,
+      model: @table.model,
+    })
+}
+
+// No Map holds 2^32 entries, so `closed` has room for one more, and this item's position comes
+// last.
+spec fn SessionTable.can_close_another(self) -> Bool {
+  @closed.size < 1 << 32 and every entry in @closed.entries() { entry.key < @item_count }
 }
 
 // Partway through `close_due`, each of the model's open sessions is still open, or rightly closed.
@@ -71,6 +93,8 @@ spec fn SessionTable.is_closing(self, has_ended: Bool) -> Bool {
     and @model.is_in_order()
     and @is_indexed()
     and @closed.is_valid()
+    and @due.size == @open.size
+    and @closed.size + @open.size < 1 << 32
     and @opens_only(@model.open)
     and (every visit in @model.open {
       if @open.get(visit.key) is some(session) {
