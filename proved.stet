@@ -4,6 +4,7 @@ import ./laws/windows
 import ./laws/groups
 import ./laws/group_keys
 import ./laws/sessions
+import ./laws/session_items
 import ./laws/split
 import ./laws/scan
 import ./laws/zip

@@ -30,13 +30,18 @@ internal spec fn Visit.describes<K, T>(self, session: Session<K, T>) -> Bool {
     and @reason == session.reason
 }
 
-spec fn Visit.closes<K, T>(self, limits: SessionLimits, clock: Int, has_ended: Bool) -> Bool {
+internal spec fn Visit.closes<K, T>(
+  self,
+  limits: SessionLimits,
+  clock: Int,
+  has_ended: Bool,
+) -> Bool {
   has_ended
     or clock - @end > limits.idle_gap
     or (limits.longest_span is some(span) and clock - @start > span)
 }
 
-spec fn Visit.closed<K, T>(
+internal spec fn Visit.closed<K, T>(
   self,
   limits: SessionLimits,
   clock: Int,

@@ -1,0 +1,128 @@
+// Whatever the rules for closing are, no item may be lost, repeated, misfiled or put out of order.
+import ../lazy { Session, SessionLimits, Visit, Visits }
+import ./sessions { after, all_sessions }
+import ./tape { Item, Stalls }
+
+// Joining a key's sessions, in the order in which they're given, gives just that key's items.
+pub fn keeps_every_item(
+  items: List<Item>,
+  limits: SessionLimits,
+  source_stalls: Stalls,
+  key_stalls: Stalls,
+  time_stalls: Stalls,
+  key: Int,
+) -> List<Session<Int, Item>> {
+  claim result.flat_map(session => own(session.key, session.items, key))
+    == items.filter(item => item.tag == key)
+
+  found = sessions.collect_all(items, limits, source_stalls, key_stalls, time_stalls)
+  proof keeps_items_so_far(items, limits, items.size + 1, key)
+  proof same_items(found, all_sessions(items, limits), key)
+  found
+}
+
+spec fn own(owner: Int, items: [Item], key: Int) -> List<Item> {
+  if owner == key { items } else { [] }
+}
+
+spec fn items_of(visits: [Visit<Int, Item>], key: Int) -> List<Item> {
+  visits.flat_map(visit => own(visit.key, visit.items, key))
+}
+
+spec fn held(state: Visits<Int, Item>, key: Int) -> List<Item> {
+  items_of(state.closed, key) + items_of(state.open, key)
+}
+
+spec fn has_distinct_keys(visits: [Visit<Int, Item>]) -> Bool {
+  every j in 0..visits.size {
+    every i in 0..j { visits[i].key != visits[j].key }
+  }
+}
+
+proof fn same_items(found: [Session<Int, Item>], visits: [Visit<Int, Item>], key: Int) {
+  require found.size == visits.size, every at, session in found { visits[at].describes(session) }
+  claim found.flat_map(session => own(session.key, session.items, key)) == items_of(visits, key)
+}
+
+proof fn keeps_items_so_far(items: [Item], limits: SessionLimits, count: Int, key: Int) {
+  spec state = after(items, limits, count)
+
+  require 0 <= count <= items.size + 1
+
+  claim has_distinct_keys(state.open)
+  claim held(state, key) == items[..min(count, items.size)].filter(item => item.tag == key)
+  claim if count > items.size { state.open.size == 0 }
+
+  decreases count
+
+  if count == 0 { return }
+  keeps_items_so_far(items, limits, count - 1, key)
+  before = after(items, limits, count - 1)
+  if count > items.size {
+    closing_keeps_items(before, limits, true, key)
+  } else {
+    item = items[count - 1]
+    closing_keeps_items(
+      Visits { ..before, clock: max(before.clock, item.value) },
+      limits,
+      false,
+      key,
+    )
+    joining_adds_item(before.after_time(limits, item.value), limits, item, key)
+    prove items[..count] == items[..count - 1] + [item]
+  }
+}
+
+// With one open session for each key, a key's open items are that session's.
+proof fn only_session(visits: [Visit<Int, Item>], key: Int) {
+  require has_distinct_keys(visits)
+  claim every visit in visits {
+    if visit.key == key { items_of(visits, key) == visit.items }
+  }
+
+  claim if (every visit in visits { visit.key != key }) { items_of(visits, key).size == 0 }
+  decreases visits.size
+
+  if visits.size > 0 {
+    only_session(visits[1..], key)
+    prove items_of(visits, key)
+      == own(visits[0].key, visits[0].items, key) + items_of(visits[1..], key)
+  }
+}
+
+proof fn closing_keeps_items(
+  state: Visits<Int, Item>,
+  limits: SessionLimits,
+  has_ended: Bool,
+  key: Int,
+) {
+  spec next = state.after_closing(limits, has_ended)
+
+  require has_distinct_keys(state.open)
+
+  claim has_distinct_keys(next.open) and held(next, key) == held(state, key)
+  claim if has_ended { next.open.size == 0 }
+
+  closing = state.open.filter(visit => visit.closes(limits, state.clock, has_ended))
+  closed = closing.map(visit => visit.closed(limits, state.clock, has_ended))
+  filter_is(state.open, visit => visit.closes(limits, state.clock, has_ended))
+  filter_is(state.open, visit => not visit.closes(limits, state.clock, has_ended))
+  only_session(state.open, key)
+  only_session(next.open, key)
+  only_session(closing, key)
+  prove items_of(closed, key) == items_of(closing, key)
+  prove items_of(next.closed, key) == items_of(state.closed, key) + items_of(closed, key)
+  prove items_of(closing, key) + items_of(next.open, key) == items_of(state.open, key)
+}
+
+proof fn joining_adds_item(state: Visits<Int, Item>, limits: SessionLimits, item: Item, key: Int) {
+  spec next = state.after_item(limits, item.tag, item)
+
+  require has_distinct_keys(state.open)
+
+  claim has_distinct_keys(next.open)
+    and held(next, key) == held(state, key) + own(item.tag, [item], key)
+
+  only_session(state.open, key)
+  only_session(next.open, key)
+}
