@@ -66,6 +66,7 @@ fn SessionTable.close_due(edit self, has_ended: Bool) {
   claim never panics
 
   while @due.first() is some(soonest) and (has_ended or soonest.key.0 < @clock) {
+    // They close in the order of their deadlines, and `closed` puts them in that of their items.
     invariant @is_closing(has_ended)
     decreases @open.size
 

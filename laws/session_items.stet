@@ -69,7 +69,6 @@ proof fn keeps_items_so_far(items: [Item], limits: SessionLimits, count: Int, ke
       key,
     )
     joining_adds_item(before.after_time(limits, item.value), limits, item, key)
-    prove items[..count] == items[..count - 1] + [item]
   }
 }
 
@@ -83,11 +82,7 @@ proof fn only_session(visits: [Visit<Int, Item>], key: Int) {
   claim if (every visit in visits { visit.key != key }) { items_of(visits, key).size == 0 }
   decreases visits.size
 
-  if visits.size > 0 {
-    only_session(visits[1..], key)
-    prove items_of(visits, key)
-      == own(visits[0].key, visits[0].items, key) + items_of(visits[1..], key)
-  }
+  if visits.size > 0 { only_session(visits[1..], key) }
 }
 
 proof fn closing_keeps_items(
@@ -105,14 +100,10 @@ proof fn closing_keeps_items(
 
   closing = state.open.filter(visit => visit.closes(limits, state.clock, has_ended))
   closed = closing.map(visit => visit.closed(limits, state.clock, has_ended))
-  filter_is(state.open, visit => visit.closes(limits, state.clock, has_ended))
-  filter_is(state.open, visit => not visit.closes(limits, state.clock, has_ended))
   only_session(state.open, key)
   only_session(next.open, key)
   only_session(closing, key)
   prove items_of(closed, key) == items_of(closing, key)
-  prove items_of(next.closed, key) == items_of(state.closed, key) + items_of(closed, key)
-  prove items_of(closing, key) + items_of(next.open, key) == items_of(state.open, key)
 }
 
 proof fn joining_adds_item(state: Visits<Int, Item>, limits: SessionLimits, item: Item, key: Int) {

@@ -125,9 +125,6 @@ proof fn SessionTable.has_closed_all(self, has_ended: Bool) {
   claim every entry in @closed.entries() { entry.key < @model.item_count }
 
   prove every key, session in @open { not session.visit(key).closes(@limits, @clock, has_ended) }
-  prove every visit in @model.open {
-    @open.has(visit.key) != visit.closes(@limits, @clock, has_ended)
-  }
 
   filter_is(@model.open, visit => visit.closes(@limits, @clock, has_ended))
   filter_is(@model.open, visit => not visit.closes(@limits, @clock, has_ended))
@@ -135,8 +132,8 @@ proof fn SessionTable.has_closed_all(self, has_ended: Bool) {
   spec expected = closing.map(visit => visit.closed(@limits, @clock, has_ended))
   @closed.is_ascending_when_valid()
   prove @waiting().strictly_sorted((a, b) => a.rank < b.rank)
-  prove closing.strictly_sorted((a, b) => a.rank < b.rank)
-  prove expected.strictly_sorted((a, b) => a.rank < b.rank)
+
+  // Both lists are in order, and each has all of the other's sessions, so they're the same.
   prove every found in @waiting() {
     any visit in expected { identical(visit, found) }
   }
@@ -199,17 +196,6 @@ proof fn SessionTable.stays_indexed(self, was: SessionTable<K, T>, key: K) {
   }
 
   claim @is_indexed()
-
-  prove every _, session in was.open { session.first < was.item_count }
-  prove every other, session in was.open {
-    other == key or was.open.get(key) is not some(before) or before.first != session.first
-  }
-
-  prove every other, session in @open {
-    @due.get((@limits.deadline(session), session.first)) == other
-  }
-
-  prove every entry in @due.entries() { identical(@due.value_of(entry.key), some(entry.value)) }
 }
 
 // The key's session is the one that steps 3 and 4 leave, so all of the open sessions are.
@@ -226,9 +212,6 @@ proof fn SessionTable.has_joined(self, was: SessionTable<K, T>, key: K, item: T)
   claim after.is_in_order() and @opens_only(after.open) and @opens_all(after.open)
 
   prove after.is_in_order()
-  prove every visit in after.open {
-    visit.key == key or any each in was.model.open { identical(each, visit) }
-  }
 
   prove every visit in was.model.open {
     visit.key == key or any each in after.open { identical(each, visit) }

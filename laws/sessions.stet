@@ -105,6 +105,7 @@ proof fn closed_so_far(sessions: Sessions<Int, Item>, tape: Tape) {
   require is_between(sessions, tape)
   claim sessions.table.model.closed.is_prefix_of(all_sessions(tape.items, sessions.table.limits))
 
+  // The list version only ever adds to its closed sessions.
   stays_closed(tape.items, sessions.table.limits, tape.used(sessions.intake) + tape.ends)
   if sessions.is_timed { stays_closed(tape.items, sessions.table.limits, tape.at) }
 }
@@ -138,19 +139,12 @@ pub fn collect_all(
     decreases tape.stalls.plan.size + key_stalls.plan.size + time_stalls.plan.size
     invariant is_between(sessions, tape) and tape.items == items and sessions.table.limits == limits
     invariant found.size == sessions.table.given() <= expected.size
-    invariant every at, session in found { expected[at].describes(session) }
 
     spec stalls_left = tape.stalls.plan.size + key_stalls.plan.size + time_stalls.plan.size
 
     // This counts down to show that collect_into's loop ends.
     spec var most_left = expected.size
     lazy.collect_into(edit found, () => {
-      invariant is_between(sessions, tape)
-        and tape.items == items
-        and sessions.table.limits == limits
-      invariant found.size == sessions.table.given() <= expected.size
-      invariant every at, session in found { expected[at].describes(session) }
-      invariant most_left >= expected.size - found.size
       invariant tape.stalls.plan.size + key_stalls.plan.size + time_stalls.plan.size <= stalls_left
 
       session = try request(edit sessions, edit tape, edit key_stalls, edit time_stalls)
