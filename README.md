@@ -26,7 +26,7 @@ fn main() {
 An adaptor holds only data. You keep the source's state, and hand in its step, called `pull` below,
 with each request. That can be any closure, such as `() => words.next()` or
 `() => queue.pop_front()`. To change items on the way, write `() => words.next().map(f)`, unless `f`
-can fail (see Pausing and failures). demo/main.stet groups a log into sessions, and windows an
+can fail (see Pausing and failures). demo/main.stet gathers a log into sessions, and windows an
 endless signal.
 
 ## The adaptors
@@ -38,6 +38,7 @@ Each request returns none when there's no more output.
 | `Windows<T>(size, stride)` | `next(pull)` | A copy of each full window. The stride is 1 if it's left out, and may be more than the size | Under twice the window |
 | | `next_with(pull, summarize)` | What `summarize` makes of the window, which it borrows | |
 | `Groups<K, T>()` | `next(pull, key_of)` | A `Group { key, items }` of neighbours with equal keys | The group, and one item |
+| `Sessions<K, T>(idle_gap, longest_span, most_items)` | `next(pull, key_of, time_of)` | A `Session { key, items, start, end, reason }` of one key's items, however the keys are mixed. The last two limits may be left out | The sessions not given yet, and one item |
 | `Split<T>()` | `next(pull, is_separator)` | A list of the items before the next separator. Empty pieces are kept, so n separators give n + 1 pieces | The piece, and one item |
 | `Interleave(source_count)` | `next(number => …)` | An item from each source in turn, numbered from 0. One that ends drops out | A number for each source |
 | `Scan<V, T>(initial)` | `next(pull, combine)` | The running value after each item, which is also in `.value` | The value, and one item |
@@ -52,6 +53,36 @@ Each request returns none when there's no more output.
 - A size or a stride below 1 panics. Test one that comes from outside with `lazy.Length.of(n)`.
 - Items may borrow, as a Str does, and only `Windows.next` needs to copy them. Keys, running values
   and what `next_with` returns have to own their data. A `must finish` type can't be an item.
+
+## Sessions
+```stet
+var lines = log.split('\n'), sessions = Sessions<Text, Str>(idle_gap: 30, most_items: 1000)
+while sessions.next(() => lines.next(), visitor_of, minute_of) is some(session) {
+  Console.print("{session.key}: {session.items.size} lines, {session.reason.name}")
+}
+```
+
+A time is any Int, in any unit. The *clock* is the greatest time so far, and an item with an earlier
+time counts as happening at the clock. A session's `start` and `end` are the clock at its first and
+last items. For each item, in this order:
+1. The clock moves on.
+2. Every open session, whatever its key, closes as `:idle` if the clock is more than `idle_gap` past
+   its end, or else as `:too_long` if it's more than `longest_span` past its start.
+3. The item joins its key's open session, or starts one.
+4. If that session now has `most_items`, it closes as `:full`.
+
+When the source ends, the rest close as `:source_ended`. Sessions come out in the order in which they
+closed, and those that close together in the order of their first items.
+
+- **One wildly future time closes every open session as idle, and the clock stays there.** Until the
+  real times catch up, each later item counts as happening at that time. So no session goes idle or
+  gets too long: each key's items pile up in memory until its session is full or the source ends. If
+  you can't trust your times, have `time_of` return an earlier one, such as `Int.min_value()`, for a
+  time that you don't believe. That item then counts as happening at the clock.
+- Only items move the clock, so while the source gives none, no session goes idle.
+- A key has to be copyable, and something that a Map can have as a key, so it can't be a float.
+- A negative gap or span panics, and so does a `most_items` below 1. Test one that comes from outside
+  with `lazy.TimeSpan.of(n)` or `lazy.Length.of(n)`.
 
 ## Pausing and failures
 To pause, stop asking. A copy of the adaptors and the source's state resumes from the same place.
@@ -70,14 +101,15 @@ Asking again doesn't help in these cases:
 - **A source has returned none.** That's its end, even if it's a queue that you fill again. If more
   may come, have the step fail instead.
 - **A source is broken for good.** Hand in `() => none` in its place, to get the unfinished chunk,
-  group or piece. In a stack, hand it to the innermost adaptor, or what that one holds is left out.
+  group or piece, or every open session. In a stack, hand it to the innermost adaptor, or what that
+  one holds is left out.
 - **Your function always fails on some item,** such as a malformed line. The item is never skipped,
   so hand in a function that has an answer for it.
 - **A zip has found a mismatch.** Every later request fails in the same way.
 
 ## What's proved
 The laws in laws/ run each adaptor on a source of any finite length, with failures at any of its
-steps, and in the key, separator, summary and combining functions.
+steps, and in the key, time, separator, summary and combining functions.
 - If you collect with `collect_into`, call it again each time your function fails, and stop at a
   zip's mismatch, you get exactly the adaptor's list version. That always finishes, and never
   panics.
@@ -88,6 +120,12 @@ steps, and in the key, separator, summary and combining functions.
   adaptor asks a source again after its end.
 - A group's key is its first item's, even where a later one is equal but different, as -0.0 is to
   0.0. A NaN key groups nothing.
+- Sessions gives exactly the sessions of the four steps, with their keys, items, starts, ends and
+  reasons, in order, for any limits and any times. The steps are worked in exact arithmetic, so
+  nothing overflows. It never pulls while a session that the items so far have closed is waiting.
+- Joining a key's sessions gives just that key's items, in order, so each item is in exactly one.
+- Sessions holds the open sessions, one index entry for each, and the closed ones that haven't been
+  given. It has no entry for any other key.
 - Interleave pulls only the item that it returns, and asks no source before its turn. A source that
   fails keeps its turn.
 - Zip asks its left source first, gives every pair, and pulls nothing beyond the pair in hand. It
@@ -101,7 +139,8 @@ steps, and in the key, separator, summary and combining functions.
 
 Where the proofs stop:
 - They use one item type, a record of two Ints, with one of them as the key or the separator's mark,
-  and a scan that appends each item to a list. The law about which key is kept uses floats.
+  and a scan that appends each item to a list. The law about which key is kept uses floats. For
+  Sessions, the other Int is the time.
 - They run one adaptor at a time, on sources that end and that fail only so many times. `collect`
   and `next_where` are proved on such a source, and not on an adaptor.
 - Their sources fail before taking an item, and Scan's `update` fails before editing the value.
@@ -111,12 +150,18 @@ Where the proofs stop:
 ## What's only tested
 - Other item types and functions, endless sources, stacked adaptors, and resuming from a copy.
 - That a function you hand in is called once for each item or window, and again only if it failed.
+- That Sessions panics on a bad limit, and that a key which keeps failing doesn't hold back the
+  sessions that its item's time closed.
 - Memory in bytes: test/memory.stet makes 20 million requests of each adaptor, with a source that
   keeps failing, and the process's peak may grow by 8 MB in all. It also checks that skipped items
-  aren't gathered, and that a large chunk, group or piece takes its room with it.
-- Scale: test/large.stet runs 20 million items through each adaptor, in pieces of 8 and of a million.
-  That took under 10 ns an item when it was timed.
+  aren't gathered, and that a large chunk, group or piece, or a crowd of sessions, takes its room with
+  it.
+- Scale: test/large.stet runs 20 million items through each adaptor but Sessions, in pieces of 8 and
+  of a million. That took under 10 ns an item when it was timed.
+- What an item costs Sessions, which keeps a hash map and a sorted index. test/many_sessions.stet
+  runs ten million items with 100,000 sessions open, and the peak may grow by 4 MB after the first
+  tenth. That took about 200 ns an item, and 22 MB in all, when it was timed.
 
 ## What's checked at run time
-A size or a stride below 1 panics, as does a negative limit or source count. So would a zip's count
-of pairs, if it overflowed an Int.
+A size or a stride below 1 panics, as does a negative limit, source count, gap or span. So would a
+zip's count of pairs, or Sessions' count of items, if it overflowed an Int.
