@@ -12,8 +12,8 @@ None.
 5. A strict zip gives me every pair before a mismatch, reports the mismatch only on reaching it, and
    never lets sources of unequal length pass as finished.
 6. Memory follows the window, chunk or group in hand, however much has gone by.
-7. Every item is in exactly one session, in order, however I pause or my functions fail. The sessions
-   are those that these steps give. For each item:
+7. Every item is in exactly one session, in order, however I pause or my functions fail. The
+   sessions are those that these steps give. For each item:
    1. The clock moves on to the greatest time seen so far.
    2. Every open session closes as idle if the clock is more than the gap past its end, or else as
       too long if the clock is more than the longest span past its start.

@@ -71,8 +71,8 @@ last items. For each item, in this order:
 3. The item joins its key's open session, or starts one.
 4. If that session now has `most_items`, it closes as `:full`.
 
-When the source ends, the rest close as `:source_ended`. Sessions come out in the order in which they
-closed, and those that close together in the order of their first items.
+When the source ends, the rest close as `:source_ended`. Sessions come out in the order in which
+they closed, and those that close together in the order of their first items.
 
 - **One wildly future time closes every open session as idle, and the clock stays there.** Until the
   real times catch up, each later item counts as happening at that time. So no session goes idle or
@@ -81,8 +81,8 @@ closed, and those that close together in the order of their first items.
   time that you don't believe. That item then counts as happening at the clock.
 - Only items move the clock, so while the source gives none, no session goes idle.
 - A key has to be copyable, and something that a Map can have as a key, so it can't be a float.
-- A negative gap or span panics, and so does a `most_items` below 1. Test one that comes from outside
-  with `lazy.TimeSpan.of(n)` or `lazy.Length.of(n)`.
+- A negative gap or span panics, and so does a `most_items` below 1. Test one that comes from
+  outside with `lazy.TimeSpan.of(n)` or `lazy.Length.of(n)`.
 
 ## Pausing and failures
 To pause, stop asking. A copy of the adaptors and the source's state resumes from the same place.
@@ -111,8 +111,8 @@ Asking again doesn't help in these cases:
 The laws in laws/ run each adaptor on a source of any finite length, with failures at any of its
 steps, and in the key, time, separator, summary and combining functions.
 - If you collect with `collect_into`, call it again each time your function fails, and stop at a
-  zip's mismatch, you get exactly the adaptor's list version. That always finishes, and never
-  panics.
+  zip's mismatch, you get exactly the adaptor's list version. That always finishes, and
+  unless the adaptor is Sessions, it's also proved never to panic.
 - A failure of your function always reaches you. Nothing else makes a request fail, except a zip's
   mismatch.
 - A chunk, a window or a running value is given without pulling past its last item, a piece without
@@ -121,8 +121,8 @@ steps, and in the key, time, separator, summary and combining functions.
 - A group's key is its first item's, even where a later one is equal but different, as -0.0 is to
   0.0. A NaN key groups nothing.
 - Sessions gives exactly the sessions of the four steps, with their keys, items, starts, ends and
-  reasons, in order, for any limits and any times. The steps are worked in exact arithmetic, so
-  nothing overflows. It never pulls while a session that the items so far have closed is waiting.
+  reasons, in order, for any limits and any times. The steps are worked in exact arithmetic. It
+  never pulls while a session that the items so far have closed is waiting.
 - Joining a key's sessions gives just that key's items, in order, so each item is in exactly one.
 - Sessions holds the open sessions, one index entry for each, and the closed ones that haven't been
   given. It has no entry for any other key.
@@ -150,8 +150,9 @@ Where the proofs stop:
 ## What's only tested
 - Other item types and functions, endless sources, stacked adaptors, and resuming from a copy.
 - That a function you hand in is called once for each item or window, and again only if it failed.
-- That Sessions panics on a bad limit, and that a key which keeps failing doesn't hold back the
-  sessions that its item's time closed.
+- That Sessions panics on a bad limit and on no other input, and that a key which keeps failing
+  doesn't hold back the sessions that its item's time closed.
+- That a program which gives Sessions its own types can be released (test/importer.sh).
 - Memory in bytes: test/memory.stet makes 20 million requests of each adaptor, with a source that
   keeps failing, and the process's peak may grow by 8 MB in all. It also checks that skipped items
   aren't gathered, and that a large chunk, group or piece, or a crowd of sessions, takes its room with
@@ -163,5 +164,5 @@ Where the proofs stop:
   tenth. That took about 200 ns an item, and 22 MB in all, when it was timed.
 
 ## What's checked at run time
-A size or a stride below 1 panics, as does a negative limit, source count, gap or span. So would a
-zip's count of pairs, or Sessions' count of items, if it overflowed an Int.
+A size or a stride below 1 panics, as does a negative limit, source count, gap or span. So would
+a zip's count of pairs, or Sessions' count of items, if it overflowed an Int.

@@ -7,6 +7,9 @@ internal data OpenSession<T> { first: Int, items: List<T>, start: Int, end: Int 
 
 // The sessions that haven't been given yet. None of its methods can fail, so a pause never finds it
 // halfway through a change.
+//
+// Their claims begin with an `if`, and not a `proved require`, since a program that imports the
+// package would have to prove that for its own key and item types before it could be released.
 internal data SessionTable<K: Key + Copy + Owned, T> {
   limits: SessionLimits,
   clock: Int = Int.min_value(),
@@ -46,43 +49,46 @@ fn OpenSession.close<T, K>(take self, take key: K, reason: CloseReason) -> Sessi
 
 // Moves the clock on to `time`, if that's later, and closes the sessions that it leaves behind.
 fn SessionTable.move_clock(edit self, time: Int) {
-  proved require @follows_model() and @closed.is_empty()
-  claim @follows_model() and @given() == old @given() and @limits == old @limits
-  claim identical(@model, (old @model).after_time(@limits, time))
-  claim @can_close_another()
-  claim never panics
+  spec was_ready = old (@follows_model() and @closed.is_empty())
+
+  claim if was_ready {
+    @follows_model() and @given() == old @given() and @can_close_another()
+  }
+
+  claim @limits == old @limits and identical(@model, (old @model).after_time(@limits, time))
 
   @clock = max(@clock, time)
-  @model = proof_only(Visits { ..@model, clock: @clock })
+  @model = proof_only(Visits { ..@model, clock: max(@model.clock, time) })
   @close_due(has_ended: false)
 }
 
 // Closes the sessions whose deadlines have passed, or all of them if the source has ended.
 fn SessionTable.close_due(edit self, has_ended: Bool) {
-  proved require @follows_model() and @closed.is_empty()
-  claim @follows_model() and @given() == old @given() and @limits == old @limits
-  claim identical(@model, (old @model).after_closing(@limits, has_ended))
-  claim @can_close_another()
-  claim never panics
+  spec was_ready = old (@follows_model() and @closed.is_empty())
+
+  claim if was_ready {
+    @follows_model() and @given() == old @given() and @can_close_another()
+  }
+
+  claim @limits == old @limits and identical(@model, (old @model).after_closing(@limits, has_ended))
 
   while @due.first() is some(soonest) and (has_ended or soonest.key.0 < @clock) {
     // They close in the order of their deadlines, and `closed` puts them in that of their items.
-    invariant @is_closing(has_ended)
+    invariant if was_ready { @is_closing(has_ended) }
     decreases @open.size
 
     @close_soonest(has_ended)
   }
 
-  proof @has_closed_all(has_ended)
+  proof if was_ready { @has_closed_all(has_ended) }
   @model = proof_only(@model.after_closing(@limits, has_ended))
 }
 
 fn SessionTable.close_soonest(edit self, has_ended: Bool) {
-  require not @due.is_empty()
-  proved require @is_closing(has_ended)
-  proved require @due.first() is some(entry) and (has_ended or entry.key.0 < @clock)
-  claim @is_closing(has_ended) and @open.size < old @open.size
-  claim never panics
+  spec was_due = old (@due.first() is some(entry) and (has_ended or entry.key.0 < @clock))
+
+  claim if was_due and old @is_closing(has_ended) { @is_closing(has_ended) }
+  claim @open.size < old @open.size
 
   soonest = @due.pop_first() else panic("a session is open")
   session = @remove_open(soonest.value)
@@ -92,9 +98,6 @@ fn SessionTable.close_soonest(edit self, has_ended: Bool) {
 }
 
 fn SessionTable.remove_open(edit self, key: K) -> OpenSession<T> {
-  proved require @open.has(key)
-  claim never panics
-
   @most_open = max(@most_open, @open.size)
   session = @open.swap_remove(key) else panic("the key has an open session")
 
@@ -109,17 +112,16 @@ fn SessionTable.remove_open(edit self, key: K) -> OpenSession<T> {
 
 // Adds an item to its key's open session, or starts one, and closes the session if that fills it.
 fn SessionTable.add(edit self, take key: K, take item: T) {
-  require @item_count < Int.max_value()
-  proved require @follows_model() and @can_close_another()
-  claim @follows_model() and @given() == old @given() and @limits == old @limits
-  claim identical(@model, (old @model).after_item(@limits, old key, old item))
-  claim never panics
+  spec was_ready = old (@follows_model() and @can_close_another())
+
+  claim if was_ready { @follows_model() and @given() == old @given() }
+  claim @limits == old @limits
+    and identical(@model, (old @model).after_item(@limits, old key, old item))
 
   @model = proof_only(@model.after_item(@limits, key, item))
   fresh = OpenSession<T> { first: @item_count, items: [], start: @clock, end: @clock }
   edit session = @open.get_or_insert(key, fresh)
   if not session.items.is_empty() { _ = @due.remove((@limits.deadline(session), session.first)) }
-  prove @due.size == @open.size - 1
   session.items.push(item)
   session.end = @clock
 
@@ -128,24 +130,29 @@ fn SessionTable.add(edit self, take key: K, take item: T) {
     full = @remove_open(key).close(key, :full)
     spec last = sorted.Entry { key: @item_count, value: full }
     _ = @closed.put(@item_count, full)
-    proof goes_last(old @closed, @closed, last)
-    prove identical(@model.closed, (old @model).closed + [last.value.visit(last.key)])
-    prove identical(@waiting(), (old self).waiting() + [last.value.visit(last.key)])
+    proof if was_ready {
+      goes_last(old @closed, @closed, last)
+      prove identical(@model.closed, (old @model).closed + [last.value.visit(last.key)])
+      prove identical(@waiting(), (old self).waiting() + [last.value.visit(last.key)])
+    }
   } else {
     _ = @due.put((@limits.deadline(session), session.first), key)
   }
 
   @item_count += 1
-  proof @stays_indexed(old self, old key)
-  proof @has_joined(old self, old key, old item)
+  proof if was_ready {
+    @stays_indexed(old self, old key)
+    @has_joined(old self, old key, old item)
+  }
 }
 
 fn SessionTable.take_closed(edit self) -> Session<K, T>? {
-  proved require @follows_model()
-  claim @follows_model()
-  claim (result is none) == (old @given() == @model.closed.size)
-  claim @given() == old @given() + Int(result is not none)
-  claim if result is some(session) { @model.closed[old @given()].describes(session) }
+  claim if old @follows_model() {
+    @follows_model()
+      and (result is none) == (old @given() == @model.closed.size)
+      and @given() == old @given() + Int(result is not none)
+      and if result is some(session) { @model.closed[old @given()].describes(session) }
+  }
 
   entry = try @closed.pop_first()
   take entry.value

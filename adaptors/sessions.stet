@@ -16,9 +16,8 @@ pub type Sessions<K: Key + Copy + Owned, T> {
 
   // The waiting item has moved the clock, and still needs its key.
   internal is_timed: Bool = false,
-  internal readonly table: SessionTable<K, T>,
+  internal table: SessionTable<K, T>,
 }
-  claim @table.follows_model()
 
 // A session closes once the clock is more than `idle_gap` past its end, or more than `longest_span`
 // past its start, or as soon as it has `most_items`.
@@ -51,7 +50,6 @@ pub fn Sessions.next<K, T, E>(
       @is_timed = true
     }
 
-    if @table.item_count == Int.max_value() { panic("the count of items overflowed") }
     (item, key) = try @intake.next(pull, key_of)
     @is_timed = false
     @table.add(key, item)

@@ -61,7 +61,6 @@ internal spec fn SessionTable.follows_model(self) -> Bool {
     and @opens_only(@model.open)
     and @opens_all(@model.open)
     and @closed.is_valid()
-    and @due.size == @open.size
     and @given() >= 0
     and identical(@waiting(), @model.closed[@given()..])
 }
@@ -81,10 +80,9 @@ internal spec fn Sessions.holds_nothing_else(self) -> Bool {
     })
 }
 
-// No Map holds 2^32 entries, so `closed` has room for one more, and this item's position comes
-// last.
+// A session that's filed under the coming item's position would be given last.
 spec fn SessionTable.can_close_another(self) -> Bool {
-  @closed.size < 1 << 32 and every entry in @closed.entries() { entry.key < @item_count }
+  every entry in @closed.entries() { entry.key < @item_count }
 }
 
 // Partway through `close_due`, each of the model's open sessions is still open, or rightly closed.
@@ -93,8 +91,6 @@ spec fn SessionTable.is_closing(self, has_ended: Bool) -> Bool {
     and @model.is_in_order()
     and @is_indexed()
     and @closed.is_valid()
-    and @due.size == @open.size
-    and @closed.size + @open.size < 1 << 32
     and @opens_only(@model.open)
     and (every visit in @model.open {
       if @open.get(visit.key) is some(session) {

@@ -46,7 +46,6 @@ pub fn request(
 
   proved require is_between(sessions, tape)
   claim terminates
-  claim never panics
   claim is_between(sessions, tape) and tape.follows(old tape) and sessions.table.limits == limits
   claim key_stalls.plan.size <= old key_stalls.plan.size
   claim time_stalls.plan.size <= old time_stalls.plan.size
@@ -131,7 +130,6 @@ pub fn collect_all(
   claim result.size == expected.size
   claim every at, session in result { expected[at].describes(session) }
   claim terminates
-  claim never panics
 
   var tape = Tape { items, stalls: source_stalls }, found = List<Session<Int, Item>>()
   var sessions = Sessions<Int, Item>(limits.idle_gap, limits.longest_span, limits.most_items)
