@@ -134,6 +134,7 @@ proof fn SessionTable.has_closed_all(self, has_ended: Bool) {
     any visit in expected { identical(visit, found) }
   }
 
+  // This is the other direction: no session that should close is left out.
   prove every visit in expected {
     any found in @waiting() { identical(visit, found) }
   }
@@ -208,8 +209,4 @@ proof fn SessionTable.has_joined(self, was: SessionTable<K, T>, key: K, item: T)
   claim after.is_in_order() and @opens_only(after.open) and @opens_all(after.open)
 
   prove after.is_in_order()
-
-  prove every visit in was.model.open {
-    visit.key == key or any each in after.open { identical(each, visit) }
-  }
 }

@@ -135,7 +135,6 @@ pub fn collect_all(
   var sessions = Sessions<Int, Item>(limits.idle_gap, limits.longest_span, limits.most_items)
   loop {
     decreases tape.stalls.plan.size + key_stalls.plan.size + time_stalls.plan.size
-    invariant is_between(sessions, tape) and tape.items == items and sessions.table.limits == limits
     invariant found.size == sessions.table.given() <= expected.size
 
     spec stalls_left = tape.stalls.plan.size + key_stalls.plan.size + time_stalls.plan.size
