@@ -111,8 +111,8 @@ Asking again doesn't help in these cases:
 The laws in laws/ run each adaptor on a source of any finite length, with failures at any of its
 steps, and in the key, time, separator, summary and combining functions.
 - If you collect with `collect_into`, call it again each time your function fails, and stop at a
-  zip's mismatch, you get exactly the adaptor's list version. That always finishes, and
-  unless the adaptor is Sessions, it's also proved never to panic.
+  zip's mismatch, you get exactly the adaptor's list version. That always finishes. For every
+  adaptor but Sessions, it's also proved never to panic.
 - A failure of your function always reaches you. Nothing else makes a request fail, except a zip's
   mismatch.
 - A chunk, a window or a running value is given without pulling past its last item, a piece without
@@ -155,8 +155,8 @@ Where the proofs stop:
 - That a program which gives Sessions its own types can be released (test/importer.sh).
 - Memory in bytes: test/memory.stet makes 20 million requests of each adaptor, with a source that
   keeps failing, and the process's peak may grow by 8 MB in all. It also checks that skipped items
-  aren't gathered, and that a large chunk, group or piece, or a crowd of sessions, takes its room with
-  it.
+  aren't gathered, and that a large chunk, group or piece, or a crowd of sessions, takes its room
+  with it.
 - Scale: test/large.stet runs 20 million items through each adaptor but Sessions, in pieces of 8 and
   of a million. That took under 10 ns an item when it was timed.
 - What an item costs Sessions, which keeps a hash map and a sorted index. test/many_sessions.stet
