@@ -1,7 +1,11 @@
 # Notes
 
 ## Open questions
-None.
+- What should giving the time do while Sessions holds an item whose time or key function has failed?
+  The ticket speaks only of items that are read afterwards. For now the clock moves on at once, and
+  the item counts as one of those. So with a gap of 10, if the key of `a8` fails after `a0` and I
+  give the time 15, `a0` closes as idle and `a8` starts a session at 15. The other way is to hold the
+  time back until the item is placed, but then a function that keeps failing keeps every session open.
 
 ## Rules that must always hold
 1. Collecting an adaptor's output gives me what the obvious list version gives.
@@ -20,12 +24,18 @@ None.
    3. The item joins its key's open session, or starts one, at the clock's time.
    4. If that session now has the most items, it closes as full.
 
-   The rest close when the source ends. Sessions come out in the order in which they closed, and
-   those that close together in the order of their first items. No time overflows.
-8. I get each session as soon as the items read show that it has closed, without one more pull.
-9. Memory follows the sessions that I haven't been given yet. Nothing is kept for keys or items that
-   have gone by.
-10. An item's cost doesn't grow in proportion to the sessions that are open.
+   A time that I give takes steps 1 and 2 alone, so it starts no session and changes no session's
+   items or end. The rest close when the source ends. Sessions come out in the order in which they
+   closed, and those that close together in the order of their first items. No time overflows.
+8. I get each session as soon as the items read or the times given show that it has closed, without
+   one more pull.
+9. Memory follows the sessions that I haven't been given yet. Nothing is kept for keys, items or times
+   that have gone by.
+10. The cost of an item, or of giving the time, doesn't grow in proportion to the sessions that are
+    open.
+11. Giving the time never reads the source, and never ends the adaptor.
+12. A session that's still within its limits at a time that I give stays open, and its key's next
+    item can join it.
 
 ## Other rules
 The owner has settled these six:
@@ -47,4 +57,6 @@ The rest:
   called. A function that has answered for an item isn't asked about it again.
 - Sessions asks for an item's time before its key. If the key then fails, the sessions that the time
   closed are given first, before the key is tried again.
+- A time takes effect when it's given, even if closed sessions are still waiting. Those come first,
+  whatever closed them, and either kind of request gives them.
 - A group's key is its first item's. A key that isn't equal to itself, such as NaN, groups nothing.
