@@ -23,9 +23,9 @@ internal data SessionTable<K: Key + Copy + Owned, T> {
   // visits the sessions that it closes.
   due: SortedMap<(Int, Int), K> = SortedMap.new(),
 
-  // The closed sessions, in the order in which they're to be given. No item is read until it's
-  // empty, so it only has those that one item closed, or that the source's end did.
-  closed: SortedMap<Int, Session<K, T>> = SortedMap.new(),
+  // The closed sessions, in the order in which they're to be given: by the clock when they closed,
+  // and then by their `first`. No item is read until it's empty, but the time may be given.
+  closed: SortedMap<(Int, Int), Session<K, T>> = SortedMap.new(),
 
   // The list version's state after the same steps, which is never built.
   model: ProofOnly<Visits<K, T>> = proof_only(Visits {}),
@@ -94,7 +94,7 @@ fn SessionTable.close_soonest(edit self, has_ended: Bool) {
   session = @remove_open(soonest.value)
   is_idle = @clock > @limits.idle_after(session)
   reason: CloseReason = if has_ended { :source_ended } else if is_idle { :idle } else { :too_long }
-  _ = @closed.put(session.first, session.close(take soonest.value, reason))
+  _ = @closed.put((@clock, session.first), session.close(take soonest.value, reason))
 }
 
 fn SessionTable.remove_open(edit self, key: K) -> OpenSession<T> {
@@ -128,8 +128,8 @@ fn SessionTable.add(edit self, take key: K, take item: T) {
   if @limits.most_items is some(most) and session.items.size == most {
     // It goes by its last item, to come after any session that this item's time closed.
     full = @remove_open(key).close(key, :full)
-    spec last = sorted.Entry { key: @item_count, value: full }
-    _ = @closed.put(@item_count, full)
+    spec last = sorted.Entry { key: (@clock, @item_count), value: full }
+    _ = @closed.put((@clock, @item_count), full)
     proof if was_ready {
       goes_last(old @closed, @closed, last)
       prove identical(@model.closed, (old @model).closed + [last.value.visit(last.key)])

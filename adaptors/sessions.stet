@@ -10,7 +10,8 @@ pub type CloseReason = idle | too_long | full | source_ended
 pub data Session<K, T> { key: K, items: List<T>, start: Int, end: Int, reason: CloseReason }
 
 // Gathers each key's items into sessions, however the keys are mixed. Its clock is the greatest
-// time so far, and an item with an earlier time counts as happening at the clock.
+// time so far, whether an item's or one given to `next_at`, and an item with an earlier time counts
+// as happening at the clock.
 pub type Sessions<K: Key + Copy + Owned, T> {
   internal intake: Intake<T> = Intake {},
 
@@ -55,5 +56,13 @@ pub fn Sessions.next<K, T, E>(
     @table.add(key, item)
   }
 
+  @table.take_closed()
+}
+
+// Moves the clock on to `time`, if that's later, and closes the sessions that an item with that
+// time would. Returns the next closed session, or none if there's none for now, which isn't the
+// end.
+pub fn Sessions.next_at(edit self, time: Int) -> Session<K, T>? {
+  @table.move_clock(time)
   @table.take_closed()
 }

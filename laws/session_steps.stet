@@ -4,13 +4,14 @@ part of lazy
 // limits.
 
 // A session. One that's open has the reason that it would close for if the source ended. No step
-// reads `rank`, which is where the code files it.
+// reads `closed_at` or `rank`, which are where the code files it.
 internal spec data Visit<K, T> {
   key: K,
   items: List<T>,
   start: Int,
   end: Int,
   reason: CloseReason,
+  closed_at: Int = 0,
   rank: Int,
 }
 
@@ -47,8 +48,12 @@ internal spec fn Visit.closed<K, T>(
   clock: Int,
   has_ended: Bool,
 ) -> Visit<K, T> {
-  if has_ended { return Visit { ..self, reason: :source_ended } }
-  Visit { ..self, reason: if clock - @end > limits.idle_gap { :idle } else { :too_long } }
+  if has_ended {
+    return Visit { ..self, reason: :source_ended, closed_at: clock }
+  }
+
+  is_idle = clock - @end > limits.idle_gap
+  Visit { ..self, reason: if is_idle { :idle } else { :too_long }, closed_at: clock }
 }
 
 // Step 2, or the source's end.
@@ -94,7 +99,7 @@ internal spec fn Visits.after_item<K: Key, T>(
       ..self,
       item_count: @item_count + 1,
       open: if at < @open.size { @open.without(at) } else { @open },
-      closed: @closed + [Visit { ..joined, reason: :full, rank: @item_count }],
+      closed: @closed + [Visit { ..joined, reason: :full, closed_at: @clock, rank: @item_count }],
     }
   }
 

@@ -6,8 +6,9 @@ spec fn OpenSession.visit<T, K>(self, key: K) -> Visit<K, T> {
   Visit { key, items: @items, start: @start, end: @end, reason: :source_ended, rank: @first }
 }
 
-spec fn Session.visit<K, T>(self, rank: Int) -> Visit<K, T> {
-  Visit { key: @key, items: @items, start: @start, end: @end, reason: @reason, rank }
+spec fn Session.visit<K, T>(self, place: (Int, Int)) -> Visit<K, T> {
+  (closed_at, rank) = place
+  Visit { key: @key, items: @items, start: @start, end: @end, reason: @reason, closed_at, rank }
 }
 
 // The closed sessions that haven't been given yet.
@@ -82,7 +83,7 @@ internal spec fn Sessions.holds_nothing_else(self) -> Bool {
 
 // A session that's filed under the coming item's position would be given last.
 spec fn SessionTable.can_close_another(self) -> Bool {
-  every entry in @closed.entries() { entry.key < @item_count }
+  every entry in @closed.entries() { entry.key < (@clock, @item_count) }
 }
 
 // Partway through `close_due`, each of the model's open sessions is still open, or rightly closed.
@@ -98,7 +99,7 @@ spec fn SessionTable.is_closing(self, has_ended: Bool) -> Bool {
       } else {
         visit.closes(@limits, @clock, has_ended)
           and Int.min_value() <= visit.rank <= Int.max_value()
-          and @closed.has(visit.rank)
+          and @closed.has((@clock, visit.rank))
       }
     })
     and every entry in @closed.entries() {
@@ -118,7 +119,7 @@ proof fn SessionTable.has_closed_all(self, has_ended: Bool) {
 
   claim after.is_in_order() and @opens_only(after.open) and @opens_all(after.open)
   claim identical(after.closed, @model.closed + @waiting())
-  claim every entry in @closed.entries() { entry.key < @model.item_count }
+  claim every entry in @closed.entries() { entry.key.1 < @model.item_count }
 
   prove every key, session in @open { not session.visit(key).closes(@limits, @clock, has_ended) }
 
@@ -144,9 +145,9 @@ proof fn SessionTable.has_closed_all(self, has_ended: Bool) {
 
 // A session that's filed after all the others is the last to be given.
 proof fn goes_last<K, T>(
-  was: SortedMap<Int, Session<K, T>>,
-  now: SortedMap<Int, Session<K, T>>,
-  last: sorted.Entry<Int, Session<K, T>>,
+  was: SortedMap<(Int, Int), Session<K, T>>,
+  now: SortedMap<(Int, Int), Session<K, T>>,
+  last: sorted.Entry<(Int, Int), Session<K, T>>,
 ) {
   require was.is_valid()
     and now.is_valid()

@@ -4,13 +4,13 @@ import tasks
 import ./helpers { Stalled, Stalls, watch }
 
 // The item "a10" has the key a and the time 10.
-fn key_of(item: Str) -> Text { copy item.first_bytes(1) }
+pub fn key_of(item: Str) -> Text { copy item.first_bytes(1) }
 
-fn time_of(item: Str) -> Int {
+pub fn time_of(item: Str) -> Int {
   item.trim_prefix(key_of(item)).to_int() else panic("no time")
 }
 
-fn describe(session: Session<Text, Text>) -> Text {
+pub fn describe(session: Session<Text, Text>) -> Text {
   "[{session.items.join(" ")}] {session.reason.name} {session.start}..{session.end}"
 }
 

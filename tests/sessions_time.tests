@@ -1,0 +1,130 @@
+// Giving Sessions the time, while its source has no new line.
+import lazy { Session, Sessions }
+import ./helpers { Stalled }
+import ./sessions { describe, key_of, time_of }
+
+// Follows a live log, whose source fails while it has no line. The line "." is its end.
+data Follower { sessions: Sessions<Text, Text>, lines: Deque<Text> = Deque(), pulls: Int = 0 }
+
+fn follow(take sessions: Sessions<Text, Text>) -> Follower { Follower { sessions } }
+
+fn pull(edit lines: Deque<Text>, edit pulls: Int) -> Text? {
+  pulls += 1
+  line = lines.pop_front() else fail Stalled {}
+  if line == "." { none } else { line }
+}
+
+// Makes ordinary requests until the source fails or ends, or `limit` sessions have come.
+fn Follower.gives(edit self, log: Str, limit: Size? = none) -> List<Text> {
+  for word in log.words() { @lines.push_back(word) }
+  var found = List<Session<Text, Text>>()
+  lazy.collect_into(edit found, () => {
+    @sessions.next(
+      () => pull(edit @lines, edit @pulls),
+      item => key_of(item),
+      item => time_of(item),
+    )
+  }, limit) catch Stalled {}
+
+  found.map(describe)
+}
+
+// Gives the time until the answer is none, or `limit` sessions have come.
+fn Follower.at(edit self, time: Int, limit: Size? = none) -> List<Text> {
+  lazy.collect(() => @sessions.next_at(time), limit).map(describe)
+}
+
+test "the time closes a quiet session once it's past the gap, without asking the source" {
+  var log = follow(Sessions(10))
+  expect log.gives("a0 b5").is_empty()
+  expect log.at(10).is_empty()
+  expect log.at(11) == ["[a0] idle 0..0"]
+  expect log.at(15).is_empty()
+  expect log.at(16) == ["[b5] idle 5..5"]
+  expect log.pulls == 3
+}
+
+test "sessions that one time closes come in the order of their first items" {
+  var log = follow(Sessions(10))
+  expect log.gives("a0 b1 a2").is_empty()
+  expect log.at(50) == ["[a0 a2] idle 0..2", "[b1] idle 1..1"]
+  expect log.gives("a51 .") == ["[a51] source_ended 51..51"]
+}
+
+test "the time closes a session that's too long, and one within its limits can still be joined" {
+  var log = follow(Sessions(10, longest_span: 15))
+  expect log.gives("a0 a8 b9 a14").is_empty()
+  expect log.at(16) == ["[a0 a8 a14] too_long 0..14"]
+  expect log.gives("b17 a18 .") == ["[b9 b17] source_ended 9..17", "[a18] source_ended 18..18"]
+}
+
+test "the time doesn't keep a session alive" {
+  var log = follow(Sessions(10))
+  expect log.gives("a0").is_empty()
+  expect log.at(8).is_empty()
+  expect log.gives("a11 .") == ["[a0] idle 0..0", "[a11] source_ended 11..11"]
+}
+
+test "an earlier time doesn't move the clock back, and a late item happens at the clock" {
+  var log = follow(Sessions(10))
+  expect log.gives("a100").is_empty()
+  expect log.at(105).is_empty()
+  expect log.at(90).is_empty()
+  expect log.gives("a102 .") == ["[a100 a102] source_ended 100..105"]
+}
+
+test "the time may be given before the first item, and after the end" {
+  var log = follow(Sessions(10))
+  expect log.at(50).is_empty()
+  expect log.gives("a0 a55 .") == ["[a0 a55] source_ended 50..55"]
+  expect log.at(1000).is_empty()
+  expect log.gives("").is_empty() and log.pulls == 3
+}
+
+test "a time that's given doesn't overflow" {
+  least = Int.min_value()
+  var log = follow(Sessions(Int.max_value()))
+  expect log.gives("a{least}").is_empty()
+  expect log.at(-1).is_empty()
+  expect log.at(0) == ["[a{least}] idle {least}..{least}"]
+}
+
+test "sessions that are waiting come before those that a later time closes" {
+  var log = follow(Sessions(10))
+  expect log.gives("a0 b1 c2 d3 a9 e12 e14", limit: 2) == ["[b1] idle 1..1", "[c2] idle 2..2"]
+  expect log.at(50) == ["[d3] idle 3..3", "[a0 a9] idle 0..9", "[e12 e14] idle 12..14"]
+
+  var with_full = follow(Sessions(10, most_items: 3))
+  expect with_full.gives("a0 b1 c5 c6 a9 c12", limit: 1) == ["[b1] idle 1..1"]
+  expect with_full.at(50) == ["[c5 c6 c12] full 5..12", "[a0 a9] idle 0..9"]
+}
+
+// A caller who reads the time of day for each request gives a new time with each.
+test "each time closes its own sessions, even while others are waiting" {
+  var log = follow(Sessions(10, longest_span: 15))
+  expect log.gives("a0 b1 c2 d3 a9").is_empty()
+  expect log.at(14, limit: 1) == ["[b1] idle 1..1"]
+  expect log.at(16, limit: 1) == ["[c2] idle 2..2"]
+  expect log.at(50, limit: 1) == ["[d3] idle 3..3"]
+  expect log.gives("a20 .") == ["[a0 a9] too_long 0..9", "[a20] source_ended 50..50"]
+}
+
+test "the time doesn't change the sessions that the source's end closed" {
+  var log = follow(Sessions(10))
+  expect log.gives("a0 b1 .", limit: 1) == ["[a0] source_ended 0..0"]
+  expect log.at(50) == ["[b1] source_ended 1..1"]
+}
+
+test "an item whose time or key failed is kept, and counts as read after the time" {
+  is_key_failing = each(false, true)
+  var log = follow(Sessions(10))
+  expect log.gives("a0").is_empty()
+  expect log.sessions.next(
+    () => "a8",
+    _ => fail Stalled {},
+    item => if is_key_failing { time_of(item) } else { fail Stalled {} },
+  ) fails Stalled {}
+
+  expect log.at(15) == ["[a0] idle 0..0"]
+  expect log.gives(".") == ["[a8] source_ended 15..15"]
+}
