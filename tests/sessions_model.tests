@@ -15,36 +15,64 @@ fn expiry(session: Session<Int, Hit>, clock: Int, limits: Limits) -> CloseReason
   none
 }
 
-fn with_lists(hits: [Hit], limits: Limits) -> List<Closed> {
-  var open = List<Session<Int, Hit>>(), closed = List<Closed>(), clock = Int.min_value()
-  for read_before, hit in hits {
-    answers = read_before + 1
-    clock = max(clock, hit.time)
-    for session in open {
-      reason = expiry(session, clock, limits) else continue
-      closed.push(Closed { session: Session { ..session, reason }, answers })
-    }
+data Model {
+  limits: Limits,
+  clock: Int = Int.min_value(),
+  answers: Int = 0,
+  open: List<Session<Int, Hit>> = [],
+  closed: List<Closed> = [],
+}
 
-    open.retain(session => expiry(session, clock, limits) is none)
-    at = open.find_where(session => session.key == hit.key) else open.size
-    if at == open.size {
-      open.push(Session {
-        key: hit.key,
-        items: [],
-        start: clock,
-        end: clock,
-        reason: :source_ended,
-      })
-    }
-
-    open[at].items.push(hit)
-    open[at].end = clock
-    if limits.most == open[at].items.size {
-      closed.push(Closed { session: Session { ..open.remove(at), reason: :full }, answers })
-    }
+// Steps 1 and 2, which are all that a time takes when it's given.
+fn Model.move_clock(edit self, time: Int) {
+  @clock = max(@clock, time)
+  for session in @open {
+    reason = expiry(session, @clock, @limits) else continue
+    @closed.push(Closed { session: Session { ..session, reason }, answers: @answers })
   }
 
-  closed + open.map(session => Closed { session, answers: hits.size + 1 })
+  @open.retain(session => expiry(session, @clock, @limits) is none)
+}
+
+// Steps 3 and 4.
+fn Model.add(edit self, hit: Hit) {
+  at = @open.find_where(session => session.key == hit.key) else @open.size
+  if at == @open.size {
+    @open.push(Session {
+      key: hit.key,
+      items: [],
+      start: @clock,
+      end: @clock,
+      reason: :source_ended,
+    })
+  }
+
+  @open[at].items.push(hit)
+  @open[at].end = @clock
+  if @limits.most == @open[at].items.size {
+    @closed.push(Closed {
+      session: Session { ..@open.remove(at), reason: :full },
+      answers: @answers,
+    })
+  }
+}
+
+fn Model.end(edit self) {
+  for session in @open { @closed.push(Closed { session, answers: @answers }) }
+  @open.clear()
+}
+
+fn with_lists(hits: [Hit], limits: Limits) -> List<Closed> {
+  var model = Model { limits }
+  for hit in hits {
+    model.answers += 1
+    model.move_clock(hit.time)
+    model.add(hit)
+  }
+
+  model.answers += 1
+  model.end()
+  model.closed
 }
 
 // Which calls of the source and of the two functions fail.
@@ -57,6 +85,15 @@ data Reader {
   time_stalls: Stalls,
   keyed: List<Hit> = [],
   timed: List<Hit> = [],
+}
+
+fn Reader.new(hits: [Hit], limits: Limits, plans: Plans) -> Reader {
+  Reader {
+    source: watch(hits, plans.source),
+    sessions: Sessions(limits.gap, limits.span, limits.most),
+    key_stalls: Stalls { plan: plans.key },
+    time_stalls: Stalls { plan: plans.time },
+  }
 }
 
 fn answer_for(hit: Hit, edit stalls: Stalls, edit answered: List<Hit>) -> Hit {
@@ -77,13 +114,7 @@ fn Reader.next(edit self) -> Closed? {
 
 fn check(hits: [Hit], limits: Limits, plans: Plans) {
   var found = List<Closed>()
-  var reader = Reader {
-    source: watch(hits, plans.source),
-    sessions: Sessions(limits.gap, limits.span, limits.most),
-    key_stalls: Stalls { plan: plans.key },
-    time_stalls: Stalls { plan: plans.time },
-  }
-
+  var reader = Reader(hits, limits, plans)
   loop {
     lazy.collect_into(edit found, () => reader.next()) catch Stalled {
       // Resume from a copy, which running the original on mustn't disturb.
@@ -99,11 +130,14 @@ fn check(hits: [Hit], limits: Limits, plans: Plans) {
   expect found == with_lists(hits, limits)
   expect reader.next() is none
   expect reader.keyed == hits and reader.timed == hits
+  check_items(found.map(closed => closed.session), hits)
+}
 
-  // Whatever the model says, each key's sessions hold just its items, in order.
+// Whatever the model says, each key's sessions hold just its items, in order.
+fn check_items(found: [Session<Int, Hit>], hits: [Hit]) {
   for key in Set.of(hits.map(hit => hit.key)) {
-    own = found.filter(closed => closed.session.key == key)
-    expect own.flat_map(closed => closed.session.items) == hits.filter(hit => hit.key == key)
+    own = found.filter(session => session.key == key)
+    expect own.flat_map(session => session.items) == hits.filter(hit => hit.key == key)
   }
 }
 
@@ -152,3 +186,80 @@ test "sessions match the model on a long, crowded log" {
   expect CloseReason.all.all(reason => found.any(closed => closed.session.reason == reason))
   check(hits, Limits { gap: 800, span: 900, most: 9 }, Plans {})
 }
+
+// Makes an ordinary request, and has the model take the steps that the adaptor got answers for.
+fn Reader.next_beside(edit self, edit model: Model) -> Session<Int, Hit>? {
+  (timed, keyed) = (@timed.size, @keyed.size)
+  closed = @next() catch Stalled { none }
+  for number in keyed..@timed.size {
+    if number >= timed { model.move_clock(@timed[number].time) }
+    if number < @keyed.size { model.add(@keyed[number]) }
+  }
+
+  if @source.has_ended { model.end() }
+  closed?.session
+}
+
+// Each request gives a time, or is an ordinary one if it's none. Ordinary ones then finish the log.
+fn check_with_times(hits: [Hit], requests: [Int?], limits: Limits, plans: Plans) {
+  var reader = Reader(hits, limits, plans), model = Model { limits }
+  var found = List<Session<Int, Hit>>()
+  for request in requests {
+    if request is some(time) {
+      model.move_clock(time)
+      session = reader.sessions.next_at(time)
+      expect session == model.closed.get(found.size)?.session
+      if session is some(given) { found.push(given) }
+    } else {
+      (was_waiting, answers) = (found.size < model.closed.size, reader.source.answers())
+      if reader.next_beside(edit model) is some(given) { found.push(given) }
+      if was_waiting { expect reader.source.answers() == answers }
+    }
+  }
+
+  while not reader.source.has_ended or found.size < model.closed.size {
+    has_ended = reader.source.has_ended
+    if reader.next_beside(edit model) is some(given) {
+      found.push(given)
+    } else {
+      expect not has_ended
+    }
+  }
+
+  expect found == model.closed.map(closed => closed.session)
+  expect reader.next() is none
+  expect reader.keyed == hits and reader.timed == hits
+  check_items(found, hits)
+}
+
+test "sessions match the model when any times are given, with any limits" (
+  entries: List<(Visitor, Int)>,
+  requests: List<Int?>,
+  limits: Limits,
+  plans: Plans,
+) {
+  var hits = List<Hit>()
+  for number, (key, time) in entries { hits.push(Hit { key, time, number }) }
+  check_with_times(hits, requests, limits, plans)
+}
+
+// The times stay near the log's, so they find sessions open, others waiting, and items held.
+test "sessions match the model when the time is given between any two requests" {
+  var rng = random.new(2)
+  for _ in 0..500 {
+    hits =
+      List.filled_by(40, number => Hit { key: rng.below(6), time: number - rng.below(4), number })
+    requests =
+      List.filled_by(60, at => if rng.below(2) == 0 { none } else { some(at + rng.below(8) - 8) })
+    limits = Limits {
+      gap: rng.below(9),
+      span: TimeSpan.of(rng.below(14) - 2),
+      most: Length.of(rng.below(5)),
+    }
+
+    plans = Plans { source: stalls(edit rng), key: stalls(edit rng), time: stalls(edit rng) }
+    check_with_times(hits, requests, limits, plans)
+  }
+}
+
+fn stalls(edit rng: random.Rng) -> List<Bool> { List.filled_by(40, _ => rng.below(8) == 0) }
