@@ -49,12 +49,9 @@ fn OpenSession.close<T, K>(take self, take key: K, reason: CloseReason) -> Sessi
 
 // Moves the clock on to `time`, if that's later, and closes the sessions that it leaves behind.
 fn SessionTable.move_clock(edit self, time: Int) {
-  spec was_ready = old (@follows_model() and @closed.is_empty())
+  spec was_ready = old (@follows_model() and (@closed.is_empty() or @model.has_none_due(@limits)))
 
-  claim if was_ready {
-    @follows_model() and @given() == old @given() and @can_close_another()
-  }
-
+  claim if was_ready { @follows_model() and @given() == old @given() }
   claim @limits == old @limits and identical(@model, (old @model).after_time(@limits, time))
 
   @clock = max(@clock, time)
@@ -64,30 +61,30 @@ fn SessionTable.move_clock(edit self, time: Int) {
 
 // Closes the sessions whose deadlines have passed, or all of them if the source has ended.
 fn SessionTable.close_due(edit self, has_ended: Bool) {
-  spec was_ready = old (@follows_model() and @closed.is_empty())
+  spec given = old @given()
+  spec was_ready = old (@follows_model() and @closes_behind(@closed.entries(), has_ended))
 
-  claim if was_ready {
-    @follows_model() and @given() == old @given() and @can_close_another()
-  }
-
+  claim if was_ready { @follows_model() and @given() == given }
   claim @limits == old @limits and identical(@model, (old @model).after_closing(@limits, has_ended))
 
+  spec earlier = @closed.entries()
+  proof if was_ready { @closed.is_ascending_when_valid() }
   while @due.first() is some(soonest) and (has_ended or soonest.key.0 < @clock) {
     // They close in the order of their deadlines, and `closed` puts them in that of their items.
-    invariant if was_ready { @is_closing(has_ended) }
+    invariant if was_ready { @is_closing(has_ended, earlier) }
     decreases @open.size
 
-    @close_soonest(has_ended)
+    @close_soonest(has_ended, proof_only(earlier))
   }
 
-  proof if was_ready { @has_closed_all(has_ended) }
+  proof if was_ready { @has_closed_all(has_ended, earlier) }
   @model = proof_only(@model.after_closing(@limits, has_ended))
 }
 
-fn SessionTable.close_soonest(edit self, has_ended: Bool) {
+fn SessionTable.close_soonest(edit self, has_ended: Bool, earlier: ProofOnly<List<Filed<K, T>>>) {
   spec was_due = old (@due.first() is some(entry) and (has_ended or entry.key.0 < @clock))
 
-  claim if was_due and old @is_closing(has_ended) { @is_closing(has_ended) }
+  claim if was_due and old @is_closing(has_ended, earlier) { @is_closing(has_ended, earlier) }
   claim @open.size < old @open.size
 
   soonest = @due.pop_first() else panic("a session is open")
@@ -112,7 +109,7 @@ fn SessionTable.remove_open(edit self, key: K) -> OpenSession<T> {
 
 // Adds an item to its key's open session, or starts one, and closes the session if that fills it.
 fn SessionTable.add(edit self, take key: K, take item: T) {
-  spec was_ready = old (@follows_model() and @can_close_another())
+  spec was_ready = old @follows_model()
 
   claim if was_ready { @follows_model() and @given() == old @given() }
   claim @limits == old @limits

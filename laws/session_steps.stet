@@ -56,6 +56,11 @@ internal spec fn Visit.closed<K, T>(
   Visit { ..self, reason: if is_idle { :idle } else { :too_long }, closed_at: clock }
 }
 
+// Every open session is within its limits.
+internal spec fn Visits.has_none_due<K, T>(self, limits: SessionLimits) -> Bool {
+  every visit in @open { not visit.closes(limits, @clock, false) }
+}
+
 // Step 2, or the source's end.
 internal spec fn Visits.after_closing<K, T>(
   self,

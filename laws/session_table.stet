@@ -2,6 +2,9 @@ part of lazy
 
 // What it means for a SessionTable to follow the list version, and the lemmas that show it does.
 
+// A closed session, with its place in `closed`.
+type Filed<K, T> = sorted.Entry<(Int, Int), Session<K, T>>
+
 spec fn OpenSession.visit<T, K>(self, key: K) -> Visit<K, T> {
   Visit { key, items: @items, start: @start, end: @end, reason: :source_ended, rank: @first }
 }
@@ -9,6 +12,10 @@ spec fn OpenSession.visit<T, K>(self, key: K) -> Visit<K, T> {
 spec fn Session.visit<K, T>(self, place: (Int, Int)) -> Visit<K, T> {
   (closed_at, rank) = place
   Visit { key: @key, items: @items, start: @start, end: @end, reason: @reason, closed_at, rank }
+}
+
+spec fn Visit.is_before<K, T>(self, other: Visit<K, T>) -> Bool {
+  @closed_at < other.closed_at or (@closed_at == other.closed_at and @rank < other.rank)
 }
 
 // The closed sessions that haven't been given yet.
@@ -62,6 +69,7 @@ internal spec fn SessionTable.follows_model(self) -> Bool {
     and @opens_only(@model.open)
     and @opens_all(@model.open)
     and @closed.is_valid()
+    and @can_close_another()
     and @given() >= 0
     and identical(@waiting(), @model.closed[@given()..])
 }
@@ -86,9 +94,21 @@ spec fn SessionTable.can_close_another(self) -> Bool {
   every entry in @closed.entries() { entry.key < (@clock, @item_count) }
 }
 
+// The sessions that are about to close will be filed after these.
+spec fn SessionTable.closes_behind(self, earlier: [Filed<K, T>], has_ended: Bool) -> Bool {
+  every entry in earlier {
+    every visit in @model.open {
+      if visit.closes(@limits, @clock, has_ended) { entry.key.0 < @clock }
+    }
+  }
+}
+
 // Partway through `close_due`, each of the model's open sessions is still open, or rightly closed.
-spec fn SessionTable.is_closing(self, has_ended: Bool) -> Bool {
+// The `earlier` ones, which were waiting when it began, are still there.
+spec fn SessionTable.is_closing(self, has_ended: Bool, earlier: [Filed<K, T>]) -> Bool {
   @clock == @model.clock
+    and @closes_behind(earlier, has_ended)
+    and (every entry in earlier { identical(@closed.value_of(entry.key), some(entry.value)) })
     and @model.is_in_order()
     and @is_indexed()
     and @closed.is_valid()
@@ -103,7 +123,7 @@ spec fn SessionTable.is_closing(self, has_ended: Bool) -> Bool {
       }
     })
     and every entry in @closed.entries() {
-      any visit in @model.open {
+      (any before in earlier { identical(before, entry) }) or any visit in @model.open {
         not @open.has(visit.key)
           and identical(entry.value.visit(entry.key), visit.closed(@limits, @clock, has_ended))
       }
@@ -111,24 +131,29 @@ spec fn SessionTable.is_closing(self, has_ended: Bool) -> Bool {
 }
 
 // Once nothing more is due, the table has closed just what the model closes, in the same order.
-proof fn SessionTable.has_closed_all(self, has_ended: Bool) {
+proof fn SessionTable.has_closed_all(self, has_ended: Bool, earlier: [Filed<K, T>]) {
+  spec before = earlier.map(entry => entry.value.visit(entry.key))
   spec after = @model.after_closing(@limits, has_ended)
 
-  require @is_closing(has_ended)
+  require @is_closing(has_ended, earlier) and earlier.strictly_sorted((a, b) => a.key < b.key)
+  require every entry in earlier { entry.key < (@clock, @model.item_count) }
   require every entry in @due.entries() { not has_ended and entry.key.0 >= @clock }
 
   claim after.is_in_order() and @opens_only(after.open) and @opens_all(after.open)
-  claim identical(after.closed, @model.closed + @waiting())
-  claim every entry in @closed.entries() { entry.key.1 < @model.item_count }
+  claim identical(@waiting(), before + after.closed[@model.closed.size..])
+  claim every entry in @closed.entries() { entry.key < (@clock, @model.item_count) }
 
   prove every key, session in @open { not session.visit(key).closes(@limits, @clock, has_ended) }
 
   filter_is(@model.open, visit => visit.closes(@limits, @clock, has_ended))
   filter_is(@model.open, visit => not visit.closes(@limits, @clock, has_ended))
   spec closing = @model.open.filter(visit => visit.closes(@limits, @clock, has_ended))
-  spec expected = closing.map(visit => visit.closed(@limits, @clock, has_ended))
+  spec added = closing.map(visit => visit.closed(@limits, @clock, has_ended))
+  spec expected = before + added
   @closed.is_ascending_when_valid()
-  prove @waiting().strictly_sorted((a, b) => a.rank < b.rank)
+  prove @waiting().strictly_sorted((a, b) => a.is_before(b))
+  prove added.strictly_sorted((a, b) => a.is_before(b))
+  prove expected.strictly_sorted((a, b) => a.is_before(b))
 
   // Both lists are in order, and each has all of the other's sessions, so they're the same.
   prove every found in @waiting() {
@@ -136,18 +161,22 @@ proof fn SessionTable.has_closed_all(self, has_ended: Bool) {
   }
 
   // This is the other direction: no session that should close is left out.
-  prove every visit in expected {
+  prove every visit in before {
     any found in @waiting() { identical(visit, found) }
   }
 
-  same_members_sorted(@waiting(), expected, (a, b) => a.rank < b.rank)
+  prove every visit in added {
+    any found in @waiting() { identical(visit, found) }
+  }
+
+  same_members_sorted(@waiting(), expected, (a, b) => a.is_before(b))
 }
 
 // A session that's filed after all the others is the last to be given.
 proof fn goes_last<K, T>(
   was: SortedMap<(Int, Int), Session<K, T>>,
   now: SortedMap<(Int, Int), Session<K, T>>,
-  last: sorted.Entry<(Int, Int), Session<K, T>>,
+  last: Filed<K, T>,
 ) {
   require was.is_valid()
     and now.is_valid()
