@@ -5,6 +5,7 @@ import ./laws/groups
 import ./laws/group_keys
 import ./laws/sessions
 import ./laws/session_items
+import ./laws/session_times
 import ./laws/split
 import ./laws/scan
 import ./laws/zip
