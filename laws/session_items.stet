@@ -1,5 +1,6 @@
 // Whatever the rules for closing are, no item may be lost, repeated, misfiled or put out of order.
 import ../lazy { Session, SessionLimits, Visit, Visits }
+import ./session_times { Followed, Given, replay }
 import ./sessions { after, all_sessions }
 import ./tape { Item, Stalls }
 
@@ -19,6 +20,30 @@ pub fn keeps_every_item(
   proof keeps_items_so_far(items, limits, items.size + 1, key)
   proof same_items(found, all_sessions(items, limits), key)
   found
+}
+
+// So it does if the time is given along the way, once the adaptor has ended.
+pub fn keeps_every_item_with_times(
+  items: List<Item>,
+  limits: SessionLimits,
+  requests: [Int?],
+  source_stalls: Stalls,
+  key_stalls: Stalls,
+  time_stalls: Stalls,
+  key: Int,
+) -> Followed {
+  claim if result.is_finished {
+    result.sessions.flat_map(session => own(session.key, session.items, key))
+      == items.filter(item => item.tag == key)
+  }
+
+  run = session_times.follow(items, limits, requests, source_stalls, key_stalls, time_stalls)
+  proof if run.is_finished {
+    replay_keeps_items(items, limits, run.times, run.reads, key)
+    same_items(run.sessions, replay(items, limits, run.times, run.reads).closed, key)
+  }
+
+  run
 }
 
 spec fn own(owner: Int, items: [Item], key: Int) -> List<Item> {
@@ -62,14 +87,54 @@ proof fn keeps_items_so_far(items: [Item], limits: SessionLimits, count: Int, ke
     closing_keeps_items(before, limits, true, key)
   } else {
     item = items[count - 1]
-    closing_keeps_items(
-      Visits { ..before, clock: max(before.clock, item.value) },
-      limits,
-      false,
-      key,
-    )
+    time_keeps_items(before, limits, item.value, key)
     joining_adds_item(before.after_time(limits, item.value), limits, item, key)
   }
+}
+
+proof fn replay_keeps_items(
+  items: [Item],
+  limits: SessionLimits,
+  times: [Given],
+  reads: Int,
+  key: Int,
+) {
+  spec state = replay(items, limits, times, reads)
+
+  require 0 <= reads <= 2 * items.size + 1
+
+  claim has_distinct_keys(state.open)
+  claim held(state, key) == items[..reads / 2].filter(item => item.tag == key)
+
+  decreases times.size + reads
+
+  if times.last() is some(last) and last.reads >= reads {
+    earlier = times[..times.size - 1]
+    replay_keeps_items(items, limits, earlier, reads, key)
+    time_keeps_items(replay(items, limits, earlier, reads), limits, last.time, key)
+    return
+  }
+
+  if reads == 0 { return }
+  replay_keeps_items(items, limits, times, reads - 1, key)
+  before = replay(items, limits, times, reads - 1)
+  if reads > 2 * items.size {
+    closing_keeps_items(before, limits, true, key)
+  } else if reads % 2 == 1 {
+    time_keeps_items(before, limits, items[(reads - 1) / 2].value, key)
+  } else {
+    joining_adds_item(before, limits, items[(reads - 1) / 2], key)
+  }
+}
+
+proof fn time_keeps_items(state: Visits<Int, Item>, limits: SessionLimits, time: Int, key: Int) {
+  spec next = state.after_time(limits, time)
+
+  require has_distinct_keys(state.open)
+
+  claim has_distinct_keys(next.open) and held(next, key) == held(state, key)
+
+  closing_keeps_items(Visits { ..state, clock: max(state.clock, time) }, limits, false, key)
 }
 
 // With one open session for each key, a key's open items are that session's.
