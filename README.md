@@ -30,7 +30,7 @@ can fail (see Pausing and failures). demo/main.stet gathers a log into sessions,
 endless signal.
 
 ## The adaptors
-Each request returns none when there's no more output.
+Each request but `next_at` returns none when there's no more output.
 
 | Make one | Ask it | For | It holds |
 |-|-|-|-|
@@ -39,6 +39,7 @@ Each request returns none when there's no more output.
 | | `next_with(pull, summarize)` | What `summarize` makes of the window, which it borrows | |
 | `Groups<K, T>()` | `next(pull, key_of)` | A `Group { key, items }` of neighbours with equal keys | The group, and one item |
 | `Sessions<K, T>(idle_gap, longest_span, most_items)` | `next(pull, key_of, time_of)` | A `Session { key, items, start, end, reason }` of one key's items, however the keys are mixed. The last two limits may be left out | The sessions not given yet, and one item |
+| | `next_at(time)` | The next closed session once the clock has moved on to `time`, or none if there's none for now | |
 | `Split<T>()` | `next(pull, is_separator)` | A list of the items before the next separator. Empty pieces are kept, so n separators give n + 1 pieces | The piece, and one item |
 | `Interleave(source_count)` | `next(number => …)` | An item from each source in turn, numbered from 0. One that ends drops out | A number for each source |
 | `Scan<V, T>(initial)` | `next(pull, combine)` | The running value after each item, which is also in `.value` | The value, and one item |
@@ -79,10 +80,42 @@ they closed, and those that close together in the order of their first items.
   gets too long: each key's items pile up in memory until its session is full or the source ends. If
   you can't trust your times, have `time_of` return an earlier one, such as `Int.min_value()`, for a
   time that you don't believe. That item then counts as happening at the clock.
-- Only items move the clock, so while the source gives none, no session goes idle.
+- While the source gives no item, no session goes idle unless you give the time.
 - A key has to be copyable, and something that a Map can have as a key, so it can't be a float.
 - A negative gap or span panics, and so does a `most_items` below 1. Test one that comes from
   outside with `lazy.TimeSpan.of(n)` or `lazy.Length.of(n)`.
+
+### Following a live log
+`next_at(time)` gives the time now, in the items' unit, and takes steps 1 and 2 alone. It isn't an
+item, so it starts no session and changes no session's items or end. It returns the next closed
+session, or none if there's none for now, which isn't the end. Repeat it until it returns none, and
+then go back to `next`.
+
+```stet
+// `log.next_line()` fails with NoLineYet while there's no new line.
+var sessions = Sessions<Text, Text>(idle_gap: 1800)
+loop {
+  // Read the time before the log, so that no line from before `now` can still be unread.
+  now = Clock.now().seconds() - allowed_delay
+  session = sessions.next(() => log.next_line(), visitor_of, second_of) catch NoLineYet {
+    while sessions.next_at(now) is some(quiet) { report(quiet) }
+    _ = Timer.sleep(10s)
+    continue
+  }
+
+  report(session else break)
+}
+```
+
+- **A time that runs ahead of the log's own can cut a visit short.** Its session closes, though a
+  line that would have joined it is still on its way, and that line starts another. The clock never
+  goes back, so lines with earlier times also count as happening at the time that you gave. Give the
+  time only when you've read all that the log has, and take off an `allowed_delay` that covers how
+  late a line can be written and how far the two clocks can differ. A time in the wrong unit can be
+  a wildly future one.
+- If a key or time function has failed, its item is kept, and counts as read after any time that you
+  give meanwhile. So give the time when the source has no line, and not after every failure.
+- Sessions that had already closed come first, whatever closed them.
 
 ## Pausing and failures
 To pause, stop asking. A copy of the adaptors and the source's state resumes from the same place.
@@ -124,6 +157,13 @@ steps, and in the key, time, separator, summary and combining functions.
   reasons, in order, for any limits and any times. The steps are worked in exact arithmetic. It
   never pulls while a session that the items so far have closed is waiting.
 - Joining a key's sessions gives just that key's items, in order, so each item is in exactly one.
+- If you give Sessions the time, between any requests and however often, it gives exactly the
+  sessions of the four steps with steps 1 and 2 taken at each such time, in order, and all of them
+  before `next` returns none. By then each item has been in exactly one.
+- `next_at` always finishes, and returns none just when every closed session has been given. It
+  doesn't end the adaptor or drop an item that's waiting, and it has no source to read. It starts no
+  session, leaves each one that's within its limits open and unchanged, and closes the rest. If it
+  leaves a closed session waiting, `next` gives that without asking the source.
 - Sessions holds the open sessions, one index entry for each, and the closed ones that haven't been
   given. It has no entry for any other key.
 - Interleave pulls only the item that it returns, and asks no source before its turn. A source that
@@ -152,6 +192,8 @@ Where the proofs stop:
 - That a function you hand in is called once for each item or window, and again only if it failed.
 - That Sessions panics on a bad limit and on no other input, and that a key which keeps failing
   doesn't hold back the sessions that its item's time closed.
+- The loop for a live log, which tests/sessions_live.tests runs on a simulated day of 30 visits. Each
+  comes whole, within one wait of the gap and the allowed delay having passed.
 - That a program which gives Sessions its own types can be released (test/importer.sh).
 - Memory in bytes: test/memory.stet makes 20 million requests of each adaptor, with a source that
   keeps failing, and the process's peak may grow by 8 MB in all. It also checks that skipped items
@@ -162,6 +204,8 @@ Where the proofs stop:
 - What an item costs Sessions, which keeps a hash map and a sorted index. test/many_sessions.stet
   runs ten million items with 100,000 sessions open, and the peak may grow by 4 MB after the first
   tenth. That took about 200 ns an item, and 22 MB in all, when it was timed.
+- What giving the time costs. test/quiet_sessions.stet gives it ten million times with 100,000
+  sessions open, and the peak may grow by 4 MB. That took under 10 ns each when it was timed.
 
 ## What's checked at run time
 A size or a stride below 1 panics, as does a negative limit, source count, gap or span. So would
