@@ -20,7 +20,7 @@ fn main() {
   var hits = Deque.of([Hit { who: "ann", at: 1, weight: 0.5, tags: Set() }])
   var sessions = Sessions<(Text, Int), Hit>(3)
   session = sessions.next(() => hits.pop_front(), hit => (copy hit.who, 0), hit => hit.at)
-  Console.print("{session?.start else 0}")
+  Console.print("{session?.start else 0} {sessions.next_at(9)?.end else 0}")
 }
 END
 stet release
