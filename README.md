@@ -141,11 +141,13 @@ Asking again doesn't help in these cases:
 - **A zip has found a mismatch.** Every later request fails in the same way.
 
 ## What's proved
-The laws in laws/ run each adaptor on a source of any finite length, with failures at any of its
-steps, and in the key, time, separator, summary and combining functions.
-- If you collect with `collect_into`, call it again each time your function fails, and stop at a
-  zip's mismatch, you get exactly the adaptor's list version. That always finishes. For every
-  adaptor but Sessions, it's also proved never to panic.
+The laws in laws/ cover a source of any finite length, with failures of the source or of your
+functions anywhere along the way.
+- Collecting an adaptor's output gives exactly what the same job on a whole list would, and always
+  finishes. That's if you use `collect_into`, call it again after each failure, and stop at a zip's
+  mismatch.
+- A request never panics. For Sessions that's only tested, and its rules below are proved for the
+  calls that don't panic.
 - A failure of your function always reaches you. Nothing else makes a request fail, except a zip's
   mismatch.
 - A chunk, a window or a running value is given without pulling past its last item, a piece without
@@ -153,19 +155,6 @@ steps, and in the key, time, separator, summary and combining functions.
   adaptor asks a source again after its end.
 - A group's key is its first item's, even where a later one is equal but different, as -0.0 is to
   0.0. A NaN key groups nothing.
-- Sessions gives exactly the sessions of the four steps, with their keys, items, starts, ends and
-  reasons, in order, for any limits and any times. The steps are worked in exact arithmetic. It
-  never pulls while a session that the items so far have closed is waiting.
-- Joining a key's sessions gives just that key's items, in order, so each item is in exactly one.
-- If you give Sessions the time, between any requests and however often, it gives exactly the
-  sessions of the four steps with steps 1 and 2 taken at each such time, in order, and all of them
-  before `next` returns none. By then each item has been in exactly one.
-- `next_at` always finishes, and returns none just when every closed session has been given. It
-  doesn't end the adaptor or drop an item that's waiting, and it has no source to read. It starts no
-  session, leaves each one that's within its limits open and unchanged, and closes the rest. If it
-  leaves a closed session waiting, `next` gives that without asking the source.
-- Sessions holds the open sessions, one index entry for each, and the closed ones that haven't been
-  given. It has no entry for any other key.
 - Interleave pulls only the item that it returns, and asks no source before its turn. A source that
   fails keeps its turn.
 - Zip asks its left source first, gives every pair, and pulls nothing beyond the pair in hand. It
@@ -177,13 +166,29 @@ steps, and in the key, time, separator, summary and combining functions.
   without asking again. `collect_into` loses no item to a failure. `next_where` gives the first
   wanted item, pulls nothing after it, and never drops a wanted one.
 
+For Sessions, with any limits and any times:
+- You get exactly the sessions of the four steps above, with their keys, items, starts, ends and
+  reasons, in order, and all of them before `next` returns none. A time that you give takes steps 1
+  and 2 alone.
+- By the end, each item has been in exactly one session: joining a key's sessions gives just that
+  key's items, in order.
+- If a closed session is waiting, `next` gives it without asking the source. `next` also stops
+  pulling as soon as an item closes a session, but that's proved only if you never give the time.
+- `next_at` starts no session, leaves each one that's within its limits open and unchanged, and
+  closes the rest. It returns none just when every closed session has been given.
+- `next_at` always finishes, has no source to read, and doesn't end the adaptor or drop an item.
+- Nothing is kept for a key once its sessions have been given.
+
 Where the proofs stop:
-- They use one item type, a record of two Ints, with one of them as the key or the separator's mark,
-  and a scan that appends each item to a list. The law about which key is kept uses floats. For
-  Sessions, the other Int is the time.
+- They use one item type, a record of two Ints. One is the key or the separator's mark, and the
+  other is the time. The law about which key a group keeps uses floats. The scan is one that appends
+  each item to a list.
 - They run one adaptor at a time, on sources that end and that fail only so many times. `collect`
   and `next_where` are proved on such a source, and not on an adaptor.
 - Their sources fail before taking an item, and Scan's `update` fails before editing the value.
+- They don't show that an item which has been pulled joins its session before the next time that you
+  give. It does, unless its key or time function has failed, but that's only tested. If it didn't,
+  the time could cut its visit short.
 - They count items and not bytes, so they don't see a list's spare room, or what a request holds
   while it runs.
 
