@@ -51,3 +51,46 @@ The laws place a given time among the calls of the key and time functions, and n
 In a scratch copy, I had `Sessions.next` return as soon as an item's time closed a session, before
 asking for its key. All 183 claims were still proved, though the next time given cut [e12 e14] short
 to [e12]. Two plain tests caught it. The committed code is right.
+
+## 2027-01-06, of 5008ee5
+A second review, of what the first left out. No bug was found in the adaptors. There's a small one
+in README.md's advice on a broken source. The first review's bug and questions are still open.
+
+### What I tried
+All but the first were from an importing program.
+- The package's tests as JavaScript and as Wasm, which skips three. All that ran passed.
+- Each adaptor on 100,000 to 1,600,000 items in a JavaScript library, and up to 400,000 unoptimized.
+  Times grew about in step with the input.
+- README.md's live loop on a real file, which another process wrote for 20 s in half lines. Its 80
+  visits matched a model in Python.
+- Items with a cleanup, through each adaptor that holds items, with failing sources and functions.
+  Each was cleaned up once, and none piled up.
+- Sessions with up to a million keys that might hash badly (only high bits, equal pairs, long shared
+  prefixes), and with a steady turnover at sizes where a table grows. Each took under a second. A
+  crowd that leaves as full, with a few staying open, gives its memory back.
+- Stacks of up to 20 adaptors, `()` as the item and key, the largest sizes and strides, and three
+  types of failure in one request. An item that would outlive the text it borrows doesn't compile.
+- `stet prove deps`, and each adaptor under `must only panic explicitly` and `must not panic`. All
+  pass, but for Sessions under the second, as README.md would lead one to expect.
+- README.md's advice on broken sources and on times that can't be trusted, which gave the two below.
+
+### Bug
+1. **README.md's way to get what a broken source left doesn't work in a stack over a Zip.** It says
+   to hand `() => none` to the innermost adaptor, and not to an outer one.
+   - Input: `Chunks(3)` over a Zip. The left source gives 1 to 9. The right gives 1 to 5, and then
+     fails for good, so I hand the Zip `() => none` in its place.
+   - Right answer: following README.md gets me "the unfinished chunk", [(4, 4), (5, 5)].
+   - What it did: every request failed with "the right source ended after 5 items, but the other
+     had more", and the chunk never came. It's the same with `() => none` for both sources, or if
+     only the left is broken and replaced. With Sessions over a Zip, no open session came.
+   - The failure is loud, the Zip keeps rule 5, and handing `() => none` to the adaptor above it does
+     get the rest. But README.md steers the user away from that. A real mismatch strands the last
+     pairs in the same way, and README.md doesn't say how to get those.
+
+### For the owner to decide
+1. **What time should a disbelieved item have when there's no clock yet?** README.md suggests that
+   `time_of` return `Int.min_value()` for a time that you don't believe. That goes wrong without
+   warning if the item comes first. With a gap of 10, `a1800000000000 a100 a105` gives the first item
+   a session of its own, idle, whose start and end are -9223372036854775808. A report that calls
+   `Moment.from_seconds(session.start)` then panics. It follows the rules as written, but the same
+   line one place later joins its visit, and has an ordinary time.
