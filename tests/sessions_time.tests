@@ -1,10 +1,16 @@
 // Giving Sessions the time, while its source has no new line.
 import lazy { Session, Sessions }
-import ./helpers { Stalled }
+import ./helpers { Stalled, Stalls }
 import ./sessions { describe, key_of, time_of }
 
 // Follows a live log, whose source fails while it has no line. The line "." is its end.
-data Follower { sessions: Sessions<Text, Text>, lines: Deque<Text> = Deque(), pulls: Int = 0 }
+data Follower {
+  sessions: Sessions<Text, Text>,
+  lines: Deque<Text> = Deque(),
+  pulls: Int = 0,
+  key_stalls: Stalls = Stalls {},
+  time_stalls: Stalls = Stalls {},
+}
 
 fn follow(take sessions: Sessions<Text, Text>) -> Follower { Follower { sessions } }
 
@@ -14,15 +20,21 @@ fn pull(edit lines: Deque<Text>, edit pulls: Int) -> Text? {
   if line == "." { none } else { line }
 }
 
-// Makes ordinary requests until the source fails or ends, or `limit` sessions have come.
+// Makes ordinary requests until one fails, the source ends, or `limit` sessions have come.
 fn Follower.gives(edit self, log: Str, limit: Size? = none) -> List<Text> {
   for word in log.words() { @lines.push_back(word) }
   var found = List<Session<Text, Text>>()
   lazy.collect_into(edit found, () => {
     @sessions.next(
       () => pull(edit @lines, edit @pulls),
-      item => key_of(item),
-      item => time_of(item),
+      item => {
+        @key_stalls.pass()
+        key_of(item)
+      },
+      item => {
+        @time_stalls.pass()
+        time_of(item)
+      },
     )
   }, limit) catch Stalled {}
 
@@ -115,16 +127,46 @@ test "the time doesn't change the sessions that the source's end closed" {
   expect log.at(50) == ["[b1] source_ended 1..1"]
 }
 
-test "an item whose time or key failed is kept, and counts as read after the time" {
-  is_key_failing = each(false, true)
+test "a time waits for an item whose key or time failed, and takes effect before the next pull" {
   var log = follow(Sessions(10))
-  expect log.gives("a0").is_empty()
-  expect log.sessions.next(
-    () => "a8",
-    _ => fail Stalled {},
-    item => if is_key_failing { time_of(item) } else { fail Stalled {} },
-  ) fails Stalled {}
+  edit stalls = if each(false, true) { log.key_stalls } else { log.time_stalls }
+  stalls.plan = [false, true]
+  expect log.gives("a0 a5").is_empty()
+  expect log.at(50).is_empty()
+  expect log.gives("", limit: 1) == ["[a0 a5] idle 0..5"]
+  expect log.pulls == 2
+}
 
-  expect log.at(15) == ["[a0] idle 0..0"]
-  expect log.gives(".") == ["[a8] source_ended 15..15"]
+test "times that wait count as one, the greatest" {
+  var log = follow(Sessions(10))
+  log.key_stalls.plan = [false, true, true]
+  expect log.gives("a0 a5 a7 .").is_empty()
+  expect log.at(12).is_empty()
+  expect log.gives("").is_empty()
+  expect log.at(14).is_empty() and log.at(13).is_empty()
+  expect log.gives("", limit: 1) == ["[a0 a5 a7] source_ended 0..14"]
+}
+
+test "while a time waits, the sessions that have closed are given, and the others stay open" {
+  var log = follow(Sessions(10, most_items: 2))
+  log.key_stalls.plan = [false, false, false, true]
+  expect log.gives("b0 c7 a8 a15").is_empty()
+  expect log.at(50) == ["[b0] idle 0..0"]
+  expect log.gives("", limit: 2) == ["[a8 a15] full 8..15", "[c7] idle 7..7"]
+  expect log.pulls == 4
+}
+
+test "an item whose time failed closes its sessions before the time that waited for it does" {
+  var log = follow(Sessions(10, most_items: 2))
+  log.time_stalls.plan = [false, false, false, true]
+  expect log.gives("b0 c7 a8 a15").is_empty()
+  expect log.at(50).is_empty()
+  expect log.gives("", limit: 3) == ["[b0] idle 0..0", "[a8 a15] full 8..15", "[c7] idle 7..7"]
+  expect log.pulls == 4
+}
+
+test "an item that closes a session is placed before that session is given" {
+  var log = follow(Sessions(10))
+  expect log.gives("b0 a8 a14", limit: 1) == ["[b0] idle 0..0"]
+  expect log.at(50) == ["[a8 a14] idle 8..14"]
 }
