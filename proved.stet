@@ -4,6 +4,7 @@ import ./laws/windows
 import ./laws/groups
 import ./laws/group_keys
 import ./laws/sessions
+import ./laws/session_failures
 import ./laws/session_items
 import ./laws/session_times
 import ./laws/split

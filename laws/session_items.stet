@@ -1,6 +1,6 @@
 // Whatever the rules for closing are, no item may be lost, repeated, misfiled or put out of order.
 import ../lazy { Session, SessionLimits, Visit, Visits }
-import ./session_times { Followed, Given, replay }
+import ./session_times { Followed, Given, merged, replay }
 import ./sessions { after, all_sessions }
 import ./tape { Item, Stalls }
 
@@ -39,8 +39,8 @@ pub fn keeps_every_item_with_times(
 
   run = session_times.follow(items, limits, requests, source_stalls, key_stalls, time_stalls)
   proof if run.is_finished {
-    replay_keeps_items(items, limits, run.times, run.reads, key)
-    same_items(run.sessions, replay(items, limits, run.times, run.reads).closed, key)
+    replay_keeps_items(items, limits, merged(run.times), run.reads, key)
+    same_items(run.sessions, replay(items, limits, merged(run.times), run.reads).closed, key)
   }
 
   run

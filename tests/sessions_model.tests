@@ -19,6 +19,7 @@ data Model {
   limits: Limits,
   clock: Int = Int.min_value(),
   answers: Int = 0,
+  waiting_times: List<Int> = [],
   open: List<Session<Int, Hit>> = [],
   closed: List<Closed> = [],
 }
@@ -57,6 +58,12 @@ fn Model.add(edit self, hit: Hit) {
   }
 }
 
+// The times that were waiting count as one, the greatest.
+fn Model.stop_waiting(edit self) {
+  if @waiting_times.max() is some(time) { @move_clock(time) }
+  @waiting_times.clear()
+}
+
 fn Model.end(edit self) {
   for session in @open { @closed.push(Closed { session, answers: @answers }) }
   @open.clear()
@@ -78,35 +85,35 @@ fn with_lists(hits: [Hit], limits: Limits) -> List<Closed> {
 // Which calls of the source and of the two functions fail.
 data Plans { source: List<Bool> = [], key: List<Bool> = [], time: List<Bool> = [] }
 
-data Reader {
-  source: Watched<Hit>,
-  sessions: Sessions<Int, Hit>,
-  key_stalls: Stalls,
-  time_stalls: Stalls,
-  keyed: List<Hit> = [],
-  timed: List<Hit> = [],
+// A function that fails as planned. `has_failed` is about its latest call.
+data Asked { stalls: Stalls, answered: List<Hit> = [], has_failed: Bool = false }
+
+fn Asked.about(edit self, hit: Hit) -> Hit {
+  @has_failed = true
+  @stalls.pass()
+  @has_failed = false
+  @answered.push(hit)
+  hit
 }
+
+data Reader { source: Watched<Hit>, sessions: Sessions<Int, Hit>, key_of: Asked, time_of: Asked }
 
 fn Reader.new(hits: [Hit], limits: Limits, plans: Plans) -> Reader {
   Reader {
     source: watch(hits, plans.source),
     sessions: Sessions(limits.gap, limits.span, limits.most),
-    key_stalls: Stalls { plan: plans.key },
-    time_stalls: Stalls { plan: plans.time },
+    key_of: Asked { stalls: Stalls { plan: plans.key } },
+    time_of: Asked { stalls: Stalls { plan: plans.time } },
   }
 }
 
-fn answer_for(hit: Hit, edit stalls: Stalls, edit answered: List<Hit>) -> Hit {
-  stalls.pass()
-  answered.push(hit)
-  hit
-}
+fn Reader.is_stuck(self) -> Bool { @key_of.has_failed or @time_of.has_failed }
 
 fn Reader.next(edit self) -> Closed? {
   session = try @sessions.next(
     () => @source.next(),
-    hit => answer_for(hit, edit @key_stalls, edit @keyed).key,
-    hit => answer_for(hit, edit @time_stalls, edit @timed).time,
+    hit => @key_of.about(hit).key,
+    hit => @time_of.about(hit).time,
   )
 
   Closed { session, answers: @source.answers() }
@@ -129,7 +136,7 @@ fn check(hits: [Hit], limits: Limits, plans: Plans) {
 
   expect found == with_lists(hits, limits)
   expect reader.next() is none
-  expect reader.keyed == hits and reader.timed == hits
+  expect reader.key_of.answered == hits and reader.time_of.answered == hits
   check_items(found.map(closed => closed.session), hits)
 }
 
@@ -189,11 +196,17 @@ test "sessions match the model on a long, crowded log" {
 
 // Makes an ordinary request, and has the model take the steps that the adaptor got answers for.
 fn Reader.next_beside(edit self, edit model: Model) -> Session<Int, Hit>? {
-  (timed, keyed) = (@timed.size, @keyed.size)
+  (timed, keyed) = (@time_of.answered.size, @key_of.answered.size)
   closed = @next() catch Stalled { none }
-  for number in keyed..@timed.size {
-    if number >= timed { model.move_clock(@timed[number].time) }
-    if number < @keyed.size { model.add(@keyed[number]) }
+
+  // Only a failure leaves an item unplaced.
+  expect (@key_of.answered.size < @source.given) == @is_stuck()
+  for number in keyed..@time_of.answered.size {
+    if number >= timed { model.move_clock(@time_of.answered[number].time) }
+    if number < @key_of.answered.size {
+      model.add(@key_of.answered[number])
+      model.stop_waiting()
+    }
   }
 
   if @source.has_ended { model.end() }
@@ -203,10 +216,11 @@ fn Reader.next_beside(edit self, edit model: Model) -> Session<Int, Hit>? {
 // Each request gives a time, or is an ordinary one if it's none. Ordinary ones then finish the log.
 fn check_with_times(hits: [Hit], requests: [Int?], limits: Limits, plans: Plans) {
   var reader = Reader(hits, limits, plans), model = Model { limits }
-  var found = List<Session<Int, Hit>>()
+  var found = List<Session<Int, Hit>>(), times = List<Given>()
   for request in requests {
     if request is some(time) {
-      model.move_clock(time)
+      times.push(Given { time, pulled: reader.source.given })
+      if reader.is_stuck() { model.waiting_times.push(time) } else { model.move_clock(time) }
       session = reader.sessions.next_at(time)
       expect session == model.closed.get(found.size)?.session
       if session is some(given) { found.push(given) }
@@ -228,8 +242,36 @@ fn check_with_times(hits: [Hit], requests: [Int?], limits: Limits, plans: Plans)
 
   expect found == model.closed.map(closed => closed.session)
   expect reader.next() is none
-  expect reader.keyed == hits and reader.timed == hits
+  expect reader.key_of.answered == hits and reader.time_of.answered == hits
   check_items(found, hits)
+  expect outlines(found) == outlines(without_failures(hits, times, limits))
+}
+
+// A time, and how many items had been pulled when it was given.
+data Given { time: Int, pulled: Int }
+
+// Each item is placed as it's pulled, and each time takes effect as it's given.
+fn without_failures(hits: [Hit], times: [Given], limits: Limits) -> List<Session<Int, Hit>> {
+  var model = Model { limits }
+  for pulled in 0..=hits.size {
+    for given in times {
+      if given.pulled == pulled { model.move_clock(given.time) }
+    }
+
+    hit = hits.get(pulled) else break
+    model.move_clock(hit.time)
+    model.add(hit)
+  }
+
+  model.end()
+  model.closed.map(closed => closed.session)
+}
+
+// Each session's items, start and end, whatever its reason or its place in the order.
+fn outlines(found: [Session<Int, Hit>]) -> List<(List<Hit>, Int, Int)> {
+  found
+    .sorted_by(session => session.items[0].number)
+    .map(session => (copy session.items, session.start, session.end))
 }
 
 test "sessions match the model when any times are given, with any limits" (
