@@ -1,16 +1,13 @@
 # Notes
 
 ## Open questions
-- What should giving the time do while Sessions holds an item whose time or key function has failed?
-  The ticket speaks only of items that are read afterwards. For now the clock moves on at once, and
-  the item counts as one of those. So with a gap of 10, if the key of `a8` fails after `a0` and I
-  give the time 15, `a0` closes as idle and `a8` starts a session at 15. The other way is to hold the
-  time back until the item is placed, but then a function that keeps failing keeps every session open.
+None.
 
 ## Rules that must always hold
 1. Collecting an adaptor's output gives me what the obvious list version gives.
 2. Pausing and resuming changes nothing, even if the pause is a failure of a function I handed in,
-   provided that it failed before moving its source on or editing a scan's value.
+   provided that it failed before moving its source on or editing a scan's value. The one exception
+   is the reason and order in rule 14.
 3. No item is pulled before it's needed, and no adaptor asks a source again once it has ended.
 4. The item that closes a group is kept, and starts the next group.
 5. A strict zip gives me every pair before a mismatch, reports the mismatch only on reaching it, and
@@ -28,7 +25,7 @@
    items or end. The rest close when the source ends. Sessions come out in the order in which they
    closed, and those that close together in the order of their first items. No time overflows.
 8. I get each session as soon as the items read or the times given show that it has closed, without
-   one more pull.
+   one more pull. A time that waits shows that once it takes effect.
 9. Memory follows the sessions that I haven't been given yet. Nothing is kept for keys, items or times
    that have gone by.
 10. The cost of an item, or of giving the time, doesn't grow in proportion to the sessions that are
@@ -36,6 +33,13 @@
 11. Giving the time never reads the source, and never ends the adaptor.
 12. A session that's still within its limits at a time that I give stays open, and its key's next
     item can join it.
+13. An item that was read before a time was given counts before it. Only a failure of my key or time
+    function leaves an item unplaced. The time then waits until that item is placed, and takes effect
+    before the source is asked again. Meanwhile I get the sessions that have closed, and the others
+    stay open.
+14. A failure of my key or time function never changes which items share a session, or its start or
+    end, given the same times between the same pulls. Times that wait count as one, the greatest,
+    which may change a session's reason or its place in the order.
 
 ## Other rules
 The owner has settled these six:
@@ -57,6 +61,6 @@ The rest:
   called. A function that has answered for an item isn't asked about it again.
 - Sessions asks for an item's time before its key. If the key then fails, the sessions that the time
   closed are given first, before the key is tried again.
-- A time takes effect when it's given, even if closed sessions are still waiting. Those come first,
-  whatever closed them, and either kind of request gives them.
+- Closed sessions that haven't been given don't delay a time. They come first, whatever closed them,
+  and either kind of request gives them.
 - A group's key is its first item's. A key that isn't equal to itself, such as NaN, groups nothing.

@@ -38,7 +38,7 @@ Each request but `next_at` returns none when there's no more output.
 | `Windows<T>(size, stride)` | `next(pull)` | A copy of each full window. The stride is 1 if it's left out, and may be more than the size | Under twice the window |
 | | `next_with(pull, summarize)` | What `summarize` makes of the window, which it borrows | |
 | `Groups<K, T>()` | `next(pull, key_of)` | A `Group { key, items }` of neighbours with equal keys | The group, and one item |
-| `Sessions<K, T>(idle_gap, longest_span, most_items)` | `next(pull, key_of, time_of)` | A `Session { key, items, start, end, reason }` of one key's items, however the keys are mixed. The last two limits may be left out | The sessions not given yet, and one item |
+| `Sessions<K, T>(idle_gap, longest_span, most_items)` | `next(pull, key_of, time_of)` | A `Session { key, items, start, end, reason }` of one key's items, however the keys are mixed. The last two limits may be left out | The sessions not given yet, one item and one time |
 | | `next_at(time)` | The next closed session once the clock has moved on to `time`, or none if there's none for now | |
 | `Split<T>()` | `next(pull, is_separator)` | A list of the items before the next separator. Empty pieces are kept, so n separators give n + 1 pieces | The piece, and one item |
 | `Interleave(source_count)` | `next(number => …)` | An item from each source in turn, numbered from 0. One that ends drops out | A number for each source |
@@ -113,8 +113,13 @@ loop {
   time only when you've read all that the log has, and take off an `allowed_delay` that covers how
   late a line can be written and how far the two clocks can differ. A time in the wrong unit can be
   a wildly future one.
-- If a key or time function has failed, its item is kept, and counts as read after any time that you
-  give meanwhile. So give the time when the source has no line, and not after every failure.
+- If a key or time function has failed, its item is kept, and counts before any time that you give
+  meanwhile. That time waits until `next` has placed the item, and takes effect before the source is
+  asked again. Until then you get the sessions that have closed, and the others stay open. It doesn't
+  wait for lines that are still unread, so give the time when the source has no line, and not after
+  every failure.
+- Times that wait count as one, the greatest. That may change a session's reason or its place in the
+  order, but never its items, start or end.
 - Sessions that had already closed come first, whatever closed them.
 
 ## Pausing and failures
@@ -169,13 +174,19 @@ functions anywhere along the way.
 For Sessions, with any limits and any times:
 - You get exactly the sessions of the four steps above, with their keys, items, starts, ends and
   reasons, in order, and all of them before `next` returns none. A time that you give takes steps 1
-  and 2 alone.
+  and 2 alone, after every item that had been pulled and before the next. Times that wait for the
+  same item count as one, the greatest.
+- Between requests, every item that has been pulled is in a session, unless the latest call of your
+  key or time function failed.
+- By the end, the sessions have had just the items, starts and ends that they would if neither
+  function had failed, and you'd given the same times between the same pulls.
 - By the end, each item has been in exactly one session: joining a key's sessions gives just that
   key's items, in order.
 - If a closed session is waiting, `next` gives it without asking the source. `next` also stops
   pulling as soon as an item closes a session, but that's proved only if you never give the time.
 - `next_at` starts no session, leaves each one that's within its limits open and unchanged, and
-  closes the rest. It returns none just when every closed session has been given.
+  closes the rest, unless the time has to wait. It returns none just when every closed session has
+  been given.
 - `next_at` always finishes, has no source to read, and doesn't end the adaptor or drop an item.
 - Nothing is kept for a key once its sessions have been given.
 
@@ -186,9 +197,6 @@ Where the proofs stop:
 - They run one adaptor at a time, on sources that end and that fail only so many times. `collect`
   and `next_where` are proved on such a source, and not on an adaptor.
 - Their sources fail before taking an item, and Scan's `update` fails before editing the value.
-- They don't show that an item which has been pulled joins its session before the next time that you
-  give. It does, unless its key or time function has failed, but that's only tested. If it didn't,
-  the time could cut its visit short.
 - They count items and not bytes, so they don't see a list's spare room, or what a request holds
   while it runs.
 

@@ -17,6 +17,9 @@ pub type Sessions<K: Key + Copy + Owned, T> {
 
   // The waiting item has moved the clock, and still needs its key.
   internal is_timed: Bool = false,
+
+  // The greatest time given since the waiting item was pulled. That item counts before it.
+  internal delayed_time: Int? = none,
   internal table: SessionTable<K, T>,
 }
 
@@ -54,6 +57,7 @@ pub fn Sessions.next<K, T, E>(
     (item, key) = try @intake.next(pull, key_of)
     @is_timed = false
     @table.add(key, item)
+    if @delayed_time.take() is some(time) { @table.move_clock(time) }
   }
 
   @table.take_closed()
@@ -62,7 +66,15 @@ pub fn Sessions.next<K, T, E>(
 // Moves the clock on to `time`, if that's later, and closes the sessions that an item with that
 // time would. Returns the next closed session, or none if there's none for now, which isn't the
 // end.
+//
+// If `key_of` or `time_of` has failed on an item, the time waits until `next` has placed that item.
+// Times that wait count as one, the greatest.
 pub fn Sessions.next_at(edit self, time: Int) -> Session<K, T>? {
-  @table.move_clock(time)
+  if @intake.waiting is none {
+    @table.move_clock(time)
+  } else {
+    @delayed_time = max(@delayed_time else time, time)
+  }
+
   @table.take_closed()
 }

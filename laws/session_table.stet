@@ -76,7 +76,12 @@ internal spec fn SessionTable.follows_model(self) -> Bool {
 
 // It has no state but these fields. One that's added has to keep its default, or be bounded here.
 internal spec fn Sessions.holds_nothing_else(self) -> Bool {
-  identical(self, Sessions { intake: @intake, is_timed: @is_timed, table: @table })
+  identical(self, Sessions {
+    intake: @intake,
+    is_timed: @is_timed,
+    delayed_time: @delayed_time,
+    table: @table,
+  })
     and identical(@table, SessionTable {
       limits: @table.limits,
       clock: @table.clock,

@@ -90,7 +90,7 @@ spec fn delayed_time(times: [Given], reads: Int) -> Int? {
 }
 
 // What's true between requests, and between the pulls of one. The adaptor holds the sessions that
-// haven't been given, at most one item more, and nothing else.
+// haven't been given, at most one item and one time, and nothing else.
 pub spec fn Follower.is_between(self) -> Bool {
   @tape.feeds(@sessions.intake)
     and @sessions.holds_nothing_else()
@@ -102,6 +102,7 @@ pub spec fn Follower.is_between(self) -> Bool {
     and @key_of.has_failed == @sessions.is_timed
     and @time_of.has_failed == (@time_of.answers < @tape.at)
     and delays_at_most_one(merged(@times), 2 * @key_of.answers + @tape.ends, @pulled_reads())
+    and @sessions.delayed_time == delayed_time(merged(@times), @reads())
     and identical(@sessions.table.model, @expected())
 }
 

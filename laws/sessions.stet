@@ -22,6 +22,7 @@ spec fn is_between(sessions: Sessions<Int, Item>, tape: Tape) -> Bool {
   done = after(tape.items, limits, tape.used(sessions.intake) + tape.ends)
   tape.feeds(sessions.intake)
     and sessions.holds_nothing_else()
+    and sessions.delayed_time is none
     and sessions.table.follows_model()
     and sessions.table.item_count == tape.used(sessions.intake)
     and (if sessions.is_timed {

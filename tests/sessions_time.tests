@@ -147,6 +147,21 @@ test "times that wait count as one, the greatest" {
   expect log.gives("", limit: 1) == ["[a0 a5 a7] source_ended 0..14"]
 }
 
+test "times that count as one can change a session's reason and its place in the order" {
+  is_key_failing = each(false, true)
+  var log = follow(Sessions(10, longest_span: 15))
+  log.key_stalls.plan = [false, false, is_key_failing]
+  expect log.gives("a0 b1 a8").is_empty()
+  var found = List<Text>()
+  for time in [12, 16, 50] { found += log.at(time) }
+  expect found + log.gives("")
+    == if is_key_failing {
+      ["[a0 a8] idle 0..8", "[b1] idle 1..1"]
+    } else {
+      ["[b1] idle 1..1", "[a0 a8] too_long 0..8"]
+    }
+}
+
 test "while a time waits, the sessions that have closed are given, and the others stay open" {
   var log = follow(Sessions(10, most_items: 2))
   log.key_stalls.plan = [false, false, false, true]
