@@ -91,13 +91,14 @@ item, so it starts no session and changes no session's items or end. It returns 
 session, or none if there's none for now, which isn't the end. Repeat it until it returns none, and
 then go back to `next`.
 
+In this loop, `sessions` is a `Sessions<Text, Line>(idle_gap: 1800)`, and your `next_line()` fails
+with NoLineYet while there's no new line.
+
 ```stet
-// `log.next_line()` fails with NoLineYet while there's no new line.
-var sessions = Sessions<Text, Text>(idle_gap: 1800)
 loop {
   // Read the time before the log, so that no line from before `now` can still be unread.
   now = Clock.now().seconds() - allowed_delay
-  session = sessions.next(() => log.next_line(), visitor_of, second_of) catch NoLineYet {
+  session = sessions.next(next_line, visitor_of, second_of) catch NoLineYet {
     while sessions.next_at(now) is some(quiet) { report(quiet) }
     _ = Timer.sleep(10s)
     continue

@@ -1,0 +1,39 @@
+// README.md's code for following a live log, with what it leaves to the reader. The tests run it,
+// and test/readme.sh checks that it's what README.md prints.
+import lazy { Session, Sessions }
+
+// `second` is the time that the line gives, and `arrives` is when it turns up in the log.
+pub data Line { visitor: Text, second: Int, arrives: Int }
+pub data NoLineYet {}
+
+fn visitor_of(line: Line) -> Text { line.visitor }
+fn second_of(line: Line) -> Int { line.second }
+
+// A log in memory, which ends at `closes`.
+pub data LiveLog { lines: Deque<Line>, closes: Int = Int.max_value() }
+
+pub fn LiveLog.next_line(edit self) -> Line? fails NoLineYet {
+  now = Clock.now().seconds()
+  if @lines.first() is some(line) and line.arrives <= now { return @lines.pop_front() }
+  if now < @closes { fail NoLineYet {} }
+  none
+}
+
+pub fn follow(
+  edit sessions: Sessions<Text, Line>,
+  allowed_delay: Int,
+  next_line: fn() -> Line? fails NoLineYet,
+  report: fn(Session<Text, Line>),
+) {
+  loop {
+    // Read the time before the log, so that no line from before `now` can still be unread.
+    now = Clock.now().seconds() - allowed_delay
+    session = sessions.next(next_line, visitor_of, second_of) catch NoLineYet {
+      while sessions.next_at(now) is some(quiet) { report(quiet) }
+      _ = Timer.sleep(10s)
+      continue
+    }
+
+    report(session else break)
+  }
+}
