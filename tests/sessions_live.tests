@@ -49,3 +49,16 @@ test "a time that runs ahead of the log's own cuts a visit short" {
   expect visit_sizes(allowed_delay: 60) == [2]
   expect visit_sizes(allowed_delay: 0) == [1, 1]
 }
+
+test "a line that's stamped in milliseconds doesn't silence the loop" {
+  start = Clock.now().seconds()
+  var lines = List.filled_by(20, hour => line_at("a", start + hour * 3600)), quiet_count = 0
+  lines[5].second *= 1000
+  follow(LiveLog { lines: Deque.of(lines), closes: start + day }, 0, visit => {
+    if visit.reason == :idle { quiet_count += 1 }
+  })
+
+  expect quiet_count == 20
+}
+
+fn line_at(visitor: Str, second: Int) -> Line { Line { visitor, second, arrives: second } }

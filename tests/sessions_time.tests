@@ -185,3 +185,37 @@ test "an item that closes a session is placed before that session is given" {
   expect log.gives("b0 a8 a14", limit: 1) == ["[b0] idle 0..0"]
   expect log.at(50) == ["[a8 a14] idle 8..14"]
 }
+
+// This is README.md's advice for a time that isn't believed.
+fn believed(time: Int, earliest: Int, latest: Int) -> Int {
+  if earliest <= time <= latest { time } else { Int.min_value() }
+}
+
+// Like `gives`, but only times from 0 to 1000 are believed.
+fn Follower.gives_warily(edit self, log: Str) -> List<Text> {
+  for word in log.words() { @lines.push_back(word) }
+  lazy
+    .collect(() => {
+      @sessions.next(
+        () => pull(edit @lines, edit @pulls),
+        item => key_of(item),
+        item => believed(time_of(item), 0, 1000),
+      ) catch Stalled {
+        none
+      }
+    })
+    .map(describe)
+}
+
+test "a first item whose time isn't believed happens at the earliest time that would be" {
+  var log = follow(Sessions(10))
+  expect log.gives_warily("a1800000000000 a100 a105") == ["[a1800000000000] idle 0..0"]
+  expect log.at(116) == ["[a100 a105] idle 100..105"]
+}
+
+test "a later item whose time isn't believed happens at the clock" {
+  var log = follow(Sessions(10))
+  expect log.gives_warily("a0 b1800000000000 a5 a500")
+    == ["[a0 a5] idle 0..5", "[b1800000000000] idle 0..0"]
+  expect log.at(511) == ["[a500] idle 500..500"]
+}
