@@ -62,3 +62,51 @@ test "a line that's stamped in milliseconds doesn't silence the loop" {
 }
 
 fn line_at(visitor: Str, second: Int) -> Line { Line { visitor, second, arrives: second } }
+
+// The visits of a log that began at `began`. Each try at reading a line takes `reading`.
+fn visits_of(lines: [Line], began: Int, reading: Duration) -> List<Session<Text, Line>> {
+  var log = LiveLog { lines: Deque.of(lines), closes: began + (lines.size + 1) * 2 * gap }
+  var sessions = Sessions<Text, Line>(idle_gap: gap), visits = List<Session<Text, Line>>()
+  live_log.follow(
+    edit sessions,
+    0,
+    () => {
+      _ = Timer.sleep(reading)
+      log.next_line()
+    },
+    visit => visits.push(visit),
+  )
+
+  visits
+}
+
+type Visitor = Int where 0 <= it <= 2
+type Pause = Int where 0 <= it <= 4
+
+// A line with a stamp is from the visitor x, and gives that in place of its true time.
+test "wild times, wherever they come, change nobody else's visits and give none a wild date" (
+  steps: List<(Visitor, Pause, Int?)>,
+) {
+  began = Clock.now().seconds()
+  var lines = List<Line>(), second = began
+  for (visitor, pause, stamp) in steps {
+    if stamp is some(time) and began <= time <= began + 365 * day { continue }  // It isn't wild.
+    second += pause * gap / 3
+    line = line_at(if stamp is none { "{visitor}" } else { "x" }, second)
+    lines.push(Line { ..line, second: stamp else second })
+  }
+
+  // A slow reader stays in one request while the time of day moves far on.
+  visits = visits_of(lines, began, reading: each(0s, 10m))
+  expect visits.sum(visit => visit.items.size) == lines.size
+  for visit in visits {
+    expect visit.reason == :idle and began <= visit.start <= visit.end <= Clock.now().seconds()
+  }
+
+  var true_lines = Deque.of(lines.filter(line => line.visitor != "x"))
+  var sessions = Sessions<Text, Line>(idle_gap: gap)
+  while sessions.next(() => true_lines.pop_front(), line => line.visitor, line => line.second)
+      is some(visit) {
+    expect visits.has(Session { ..visit, reason: :idle })
+  }
+}
