@@ -40,6 +40,7 @@ None.
 14. A failure of my key or time function never changes which items share a session, or its start or
     end, given the same times between the same pulls. Times that wait count as one, the greatest,
     which may change a session's reason or its place in the order.
+15. README.md's loop and advice work as printed.
 
 ## Other rules
 The owner has settled these six:

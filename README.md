@@ -78,8 +78,9 @@ they closed, and those that close together in the order of their first items.
 - **One wildly future time closes every open session as idle, and the clock stays there.** Until the
   real times catch up, each later item counts as happening at that time. So no session goes idle or
   gets too long: each key's items pile up in memory until its session is full or the source ends. If
-  you can't trust your times, have `time_of` return an earlier one, such as `Int.min_value()`, for a
-  time that you don't believe. That item then counts as happening at the clock.
+  you can't trust your times, follow one rule: **for a time that you don't believe, have `time_of`
+  return the earliest that you would believe,** such as when the log began. That item then counts as
+  happening at the clock, or at that earliest time if the clock hasn't reached it.
 - While the source gives no item, no session goes idle unless you give the time.
 - A key has to be copyable, and something that a Map can have as a key, so it can't be a float.
 - A negative gap or span panics, and so does a `most_items` below 1. Test one that comes from
@@ -98,13 +99,26 @@ with NoLineYet while there's no new line.
 loop {
   // Read the time before the log, so that no line from before `now` can still be unread.
   now = Clock.now().seconds() - allowed_delay
-  session = sessions.next(next_line, visitor_of, second_of) catch NoLineYet {
+  session = sessions.next(
+    next_line,
+    visitor_of,
+    line => believed(second_of(line), log_began, Clock.now().seconds() + margin),
+  ) catch NoLineYet {
     while sessions.next_at(now) is some(quiet) { report(quiet) }
     _ = Timer.sleep(10s)
     continue
   }
 
   report(session else break)
+}
+```
+
+It doesn't believe a line that's from before `log_began`, or more than `margin` seconds ahead of the
+time of day. A line within the margin does move the clock, so keep that well under the gap.
+
+```stet
+pub fn believed(time: Int, earliest: Int, latest: Int) -> Int {
+  if earliest <= time <= latest { time } else { earliest }
 }
 ```
 

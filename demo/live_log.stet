@@ -19,8 +19,14 @@ pub fn LiveLog.next_line(edit self) -> Line? fails NoLineYet {
   none
 }
 
+pub fn believed(time: Int, earliest: Int, latest: Int) -> Int {
+  if earliest <= time <= latest { time } else { earliest }
+}
+
 pub fn follow(
   edit sessions: Sessions<Text, Line>,
+  log_began: Int,
+  margin: Int,
   allowed_delay: Int,
   next_line: fn() -> Line? fails NoLineYet,
   report: fn(Session<Text, Line>),
@@ -28,7 +34,11 @@ pub fn follow(
   loop {
     // Read the time before the log, so that no line from before `now` can still be unread.
     now = Clock.now().seconds() - allowed_delay
-    session = sessions.next(next_line, visitor_of, second_of) catch NoLineYet {
+    session = sessions.next(
+      next_line,
+      visitor_of,
+      line => believed(second_of(line), log_began, Clock.now().seconds() + margin),
+    ) catch NoLineYet {
       while sessions.next_at(now) is some(quiet) { report(quiet) }
       _ = Timer.sleep(10s)
       continue

@@ -86,8 +86,7 @@ test "after a wildly future time, no later session goes idle or gets too long" {
 // This is README.md's way to keep such a time from moving the clock.
 test "an item whose time isn't believed can count as happening at the clock" {
   var times = Deque.of([5, 9000, 6, 50]), sessions = Sessions<Int, Int>(10)
-  session =
-    sessions.next(() => times.pop_front(), _ => 0, n => if n > 99 { Int.min_value() } else { n })
+  session = sessions.next(() => times.pop_front(), _ => 0, n => if n > 99 { 0 } else { n })
   expect session == Session { key: 0, items: [5, 9000, 6], start: 5, end: 6, reason: :idle }
 }
 

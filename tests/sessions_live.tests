@@ -4,11 +4,13 @@ import random
 import ../demo/live_log { Line, LiveLog }
 
 const gap = 1800
+const margin = 60
 const day = 24 * 3600
 
 fn follow(take log: LiveLog, allowed_delay: Int, report: fn(Session<Text, Line>)) {
   var sessions = Sessions<Text, Line>(idle_gap: gap)
-  live_log.follow(edit sessions, allowed_delay, () => log.next_line(), report)
+  began = Clock.now().seconds() - day
+  live_log.follow(edit sessions, began, margin, allowed_delay, () => log.next_line(), report)
 }
 
 test "each of a quiet day's visits comes whole, within one wait of being over" {
@@ -61,6 +63,13 @@ test "a line that's stamped in milliseconds doesn't silence the loop" {
   expect quiet_count == 20
 }
 
+test "a line is believed up to the margin, and no further" {
+  began = Clock.now().seconds()
+  ahead = each(margin, margin + 1)
+  visits = visits_of([Line { ..line_at("a", began), second: began + ahead }], began, reading: 0s)
+  expect visits.map(visit => visit.start - began) == [if ahead == margin { margin } else { 0 }]
+}
+
 fn line_at(visitor: Str, second: Int) -> Line { Line { visitor, second, arrives: second } }
 
 // The visits of a log that began at `began`. Each try at reading a line takes `reading`.
@@ -69,7 +78,9 @@ fn visits_of(lines: [Line], began: Int, reading: Duration) -> List<Session<Text,
   var sessions = Sessions<Text, Line>(idle_gap: gap), visits = List<Session<Text, Line>>()
   live_log.follow(
     edit sessions,
-    0,
+    began,
+    margin,
+    allowed_delay: 0,
     () => {
       _ = Timer.sleep(reading)
       log.next_line()

@@ -1,5 +1,6 @@
 // Giving Sessions the time, while its source has no new line.
 import lazy { Session, Sessions }
+import ../demo/live_log { believed }
 import ./helpers { Stalled, Stalls }
 import ./sessions { describe, key_of, time_of }
 
@@ -186,12 +187,7 @@ test "an item that closes a session is placed before that session is given" {
   expect log.at(50) == ["[a8 a14] idle 8..14"]
 }
 
-// This is README.md's advice for a time that isn't believed.
-fn believed(time: Int, earliest: Int, latest: Int) -> Int {
-  if earliest <= time <= latest { time } else { Int.min_value() }
-}
-
-// Like `gives`, but only times from 0 to 1000 are believed.
+// Like `gives`, but only times from 0 to 1000 are believed, as README.md advises.
 fn Follower.gives_warily(edit self, log: Str) -> List<Text> {
   for word in log.words() { @lines.push_back(word) }
   lazy
