@@ -1,6 +1,7 @@
 // README.md's way to follow a live log, on a simulated quiet site.
 import lazy { Session, Sessions }
 import random
+import tasks
 import ../demo/live_log { Line, LiveLog }
 
 const gap = 1800
@@ -120,4 +121,26 @@ test "wild times, wherever they come, change nobody else's visits and give none 
       is some(visit) {
     expect visits.has(Session { ..visit, reason: :idle })
   }
+}
+
+test "the loop stops at its deadline on an empty queue" {
+  started = Clock.monotonic()
+  var log = LiveLog { lines: Deque() }, sessions = Sessions<Text, Line>(gap), tries = 0
+  _ = tasks.within(
+    1s,
+    () => live_log.follow(
+      edit sessions,
+      0,
+      margin,
+      0,
+      () => {
+        tries += 1
+        if tries > 1000 { panic("the loop is spinning") }
+        log.next_line()
+      },
+      _ => panic("there's no visit"),
+    ),
+  )
+
+  expect Clock.monotonic() - started == 1s
 }
