@@ -144,3 +144,55 @@ test "the loop stops at its deadline on an empty queue" {
 
   expect Clock.monotonic() - started == 1s
 }
+
+type Seconds = Int where 0 <= it <= 30
+
+// Reading a line and reporting a visit each take time here, so the stop can come during either.
+test "whenever the loop is stopped, it's prompt, and no line that it has read is lost" (
+  steps: List<(Visitor, Pause)>,
+  stop_after: Seconds,
+) {
+  began = Clock.now().seconds()
+  var log = LiveLog { lines: Deque() }, second = began
+  for (visitor, pause) in steps {
+    second += pause
+    log.lines.push_back(line_at("{visitor}", second))
+  }
+
+  var sessions = Sessions<Text, Line>(idle_gap: 3), reported = 0
+  limit = Duration.from_seconds(stop_after)
+  started = Clock.monotonic()
+  stop(
+    each(Stop.all),
+    limit,
+    () => live_log.follow(
+      edit sessions,
+      began,
+      margin,
+      0,
+      () => {
+        _ = Timer.sleep(300ms)
+        log.next_line()
+      },
+      visit => {
+        if Timer.sleep(2s) is :woke { reported += visit.items.size }
+      },
+    ),
+  )
+
+  expect limit <= Clock.monotonic() - started <= limit + 2s
+  while sessions.next(() => none, line => line.visitor, line => line.second) is some(visit) {
+    reported += visit.items.size
+  }
+
+  expect reported == steps.size - log.lines.size
+}
+
+type Stop = deadline | cancel
+
+fn stop(how: Stop, limit: Duration, work: fn()) {
+  match how {
+    :deadline => _ = tasks.within(limit, work)
+    :cancel => tasks.cancel_when(work, () => { _ = Timer.sleep(limit) })
+  }
+}

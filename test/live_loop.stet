@@ -1,0 +1,41 @@
+// Runs README.md's live loop on the real clock. A simulated one stands still while a log is busy.
+import lazy { Sessions }
+import tasks
+import ../demo/live_log { Line, NoLineYet }
+
+// On the log with one endless visit, a request never returns by itself.
+type Traffic = quiet | one_endless_visit | many_visits
+
+fn follow_until_stopped(traffic: Traffic) {
+  began = Clock.now().seconds()
+  var sessions =
+    Sessions<Text, Line>(1800, most_items: if traffic == :many_visits { some(3) } else { none })
+  started = Clock.monotonic()
+  live_log.follow(
+    edit sessions,
+    began,
+    margin: 60,
+    allowed_delay: 0,
+    () => {
+      asked = Clock.monotonic()
+      if asked - started > 5s { panic("{traffic.name}: the loop wasn't stopped") }
+      if traffic == :quiet { fail NoLineYet {} }
+
+      // This keeps the endless visit small without a wait, where a cancel could get in.
+      while Clock.monotonic() - asked < 10us {}
+      Line { visitor: "a", second: began, arrives: began }
+    },
+    _ => {},
+  )
+
+  took = Clock.monotonic() - started
+  if not tasks.is_canceled() or took > 5s { panic("{traffic.name}: the loop ended after {took}") }
+  Console.print("{traffic.name}: stopped after {took}")
+}
+
+fn main() {
+  for traffic in Traffic.all {
+    _ = tasks.within(1s, () => follow_until_stopped(traffic))
+    tasks.cancel_when(() => follow_until_stopped(traffic), () => { _ = tasks.sleep(1s) })
+  }
+}
