@@ -93,23 +93,30 @@ session, or none if there's none for now, which isn't the end. Repeat it until i
 then go back to `next`.
 
 In this loop, `sessions` is a `Sessions<Text, Line>(idle_gap: 1800)`, and your `next_line()` fails
-with NoLineYet while there's no new line.
+with NoLineYet while there's no new line. It needs `import tasks`.
 
 ```stet
-loop {
+while tasks.yield_now() {
   // Read the time before the log, so that no line from before `now` can still be unread.
   now = Clock.now().seconds() - allowed_delay
   session = sessions.next(
-    next_line,
+    // One request can read a busy log for ever, so look for a cancel before each line too.
+    () => if tasks.yield_now() { next_line() } else { fail NoLineYet {} },
     visitor_of,
     line => believed(second_of(line), log_began, Clock.now().seconds() + margin),
   ) catch NoLineYet {
-    while sessions.next_at(now) is some(quiet) { report(quiet) }
-    _ = Timer.sleep(10s)
-    continue
+    if tasks.is_canceled() { break }  // Lines may be unread, so the time mustn't be given.
+    quiet = sessions.next_at(now) else {
+      _ = tasks.sleep(10s)
+      continue
+    }
+
+    some(quiet)
   }
 
-  report(session else break)
+  // The visit has left `sessions`, so a cancel mustn't cut its report short.
+  visit = session else break
+  as_cleanup(() => report(visit))
 }
 ```
 
@@ -119,6 +126,22 @@ time of day. A line within the margin does move the clock, so keep that well und
 ```stet
 pub fn believed(time: Int, earliest: Int, latest: Int) -> Int {
   if earliest <= time <= latest { time } else { earliest }
+}
+```
+
+The loop stops when the log ends, or when its task is canceled or out of time. A report that has begun
+then has up to 5 s to finish. Stopping leaves the other visits in `sessions`, so make that outside the
+work that's canceled, such as before `tasks.within`. Afterwards, run the loop again to carry on, or
+hand in an ended source to get them all. Those that were still open come as `:source_ended`. Do this
+outside the canceled work too, where `report` can still wait and save:
+
+```stet
+while sessions.next(
+  () => none,
+  visitor_of,
+  line => believed(second_of(line), log_began, Clock.now().seconds() + margin),
+) is some(visit) {
+  report(visit)
 }
 ```
 

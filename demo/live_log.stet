@@ -1,6 +1,7 @@
 // README.md's code for following a live log, with what it leaves to the reader. The tests run it,
 // and test/readme.sh checks that it's what README.md prints.
 import lazy { Session, Sessions }
+import tasks
 
 // `second` is the time that the line gives, and `arrives` is when it turns up in the log.
 pub data Line { visitor: Text, second: Int, arrives: Int }
@@ -31,19 +32,41 @@ pub fn follow(
   next_line: fn() -> Line? fails NoLineYet,
   report: fn(Session<Text, Line>),
 ) {
-  loop {
+  while tasks.yield_now() {
     // Read the time before the log, so that no line from before `now` can still be unread.
     now = Clock.now().seconds() - allowed_delay
     session = sessions.next(
-      next_line,
+      // One request can read a busy log for ever, so look for a cancel before each line too.
+      () => if tasks.yield_now() { next_line() } else { fail NoLineYet {} },
       visitor_of,
       line => believed(second_of(line), log_began, Clock.now().seconds() + margin),
     ) catch NoLineYet {
-      while sessions.next_at(now) is some(quiet) { report(quiet) }
-      _ = Timer.sleep(10s)
-      continue
+      if tasks.is_canceled() { break }  // Lines may be unread, so the time mustn't be given.
+      quiet = sessions.next_at(now) else {
+        _ = tasks.sleep(10s)
+        continue
+      }
+
+      some(quiet)
     }
 
-    report(session else break)
+    // The visit has left `sessions`, so a cancel mustn't cut its report short.
+    visit = session else break
+    as_cleanup(() => report(visit))
+  }
+}
+
+pub fn report_the_rest(
+  edit sessions: Sessions<Text, Line>,
+  log_began: Int,
+  margin: Int,
+  report: fn(Session<Text, Line>),
+) {
+  while sessions.next(
+    () => none,
+    visitor_of,
+    line => believed(second_of(line), log_began, Clock.now().seconds() + margin),
+  ) is some(visit) {
+    report(visit)
   }
 }

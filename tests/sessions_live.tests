@@ -181,10 +181,7 @@ test "whenever the loop is stopped, it's prompt, and no line that it has read is
   )
 
   expect limit <= Clock.monotonic() - started <= limit + 2s
-  while sessions.next(() => none, line => line.visitor, line => line.second) is some(visit) {
-    reported += visit.items.size
-  }
-
+  live_log.report_the_rest(edit sessions, began, margin, visit => { reported += visit.items.size })
   expect reported == steps.size - log.lines.size
 }
 
@@ -195,4 +192,31 @@ fn stop(how: Stop, limit: Duration, work: fn()) {
     :deadline => _ = tasks.within(limit, work)
     :cancel => tasks.cancel_when(work, () => { _ = Timer.sleep(limit) })
   }
+}
+
+test "a loop that's stopped with lines unread can carry on, and splits no visit" {
+  began = Clock.now().seconds() - day
+  lines = List.filled_by(5, number => line_at("a", began + number))
+  var log = LiveLog { lines: Deque.of(lines) }, sessions = Sessions<Text, Line>(gap)
+  var visits = List<Session<Text, Line>>()
+  how = each(Stop.all)
+  for _ in 0..2 {
+    stop(
+      how,
+      1s,
+      () => live_log.follow(
+        edit sessions,
+        began,
+        margin,
+        0,
+        () => {
+          _ = Timer.sleep(300ms)
+          log.next_line()
+        },
+        visit => visits.push(visit),
+      ),
+    )
+  }
+
+  expect visits == [Session { key: "a", items: lines, start: began, end: began + 4, reason: :idle }]
 }
