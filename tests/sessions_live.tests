@@ -71,7 +71,7 @@ test "a line is believed up to the margin, and no further" {
   expect visits.map(visit => visit.start - began) == [if ahead == margin { margin } else { 0 }]
 }
 
-fn line_at(visitor: Str, second: Int) -> Line { Line { visitor, second, arrives: second } }
+pub fn line_at(visitor: Str, second: Int) -> Line { Line { visitor, second, arrives: second } }
 
 // The visits of a log that began at `began`. Each try at reading a line takes `reading`.
 fn visits_of(lines: [Line], began: Int, reading: Duration) -> List<Session<Text, Line>> {
