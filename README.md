@@ -103,7 +103,7 @@ while tasks.yield_now() {
     // One request can read a busy log for ever, so look for a cancel before each line too.
     () => if tasks.yield_now() { next_line() } else { fail NoLineYet {} },
     visitor_of,
-    line => believed(second_of(line), log_began, Clock.now().seconds() + margin),
+    line => time_of(line, log_began, margin),
   ) catch NoLineYet {
     if tasks.is_canceled() { break }  // Lines may be unread, so the time mustn't be given.
     quiet = sessions.next_at(now) else {
@@ -120,12 +120,26 @@ while tasks.yield_now() {
 }
 ```
 
-It doesn't believe a line that's from before `log_began`, or more than `margin` seconds ahead of the
+**Give the time only when every line so far has reached the sessions.** The loop takes NoLineYet to
+mean that, so `next_line` mustn't read through an adaptor that can hold lines back. No
+`allowed_delay` makes up for one, since it holds them for as long as a log is quiet.
+- Chunks, Groups, Split and Windows hold the lines of an unfinished chunk, group, piece or window, and
+  another Sessions holds those of its open sessions. Use them on each visit's `items` instead, or
+  don't give the time.
+- Zip and Interleave leave one source's lines waiting while another has none. See Following two live
+  logs.
+- Scan and `Windows(1)` are safe, since they pass each line on before they ask for another.
+
+The loop doesn't believe a line that's from before `log_began`, or more than `margin` seconds ahead of the
 time of day. A line within the margin does move the clock, so keep that well under the gap.
 
 ```stet
-pub fn believed(time: Int, earliest: Int, latest: Int) -> Int {
+fn believed(time: Int, earliest: Int, latest: Int) -> Int {
   if earliest <= time <= latest { time } else { earliest }
+}
+
+fn time_of(line: Line, log_began: Int, margin: Int) -> Int {
+  believed(second_of(line), log_began, Clock.now().seconds() + margin)
 }
 ```
 
@@ -136,11 +150,8 @@ hand in an ended source to get them all. Those that were still open come as `:so
 outside the canceled work too, where `report` can still wait and save:
 
 ```stet
-while sessions.next(
-  () => none,
-  visitor_of,
-  line => believed(second_of(line), log_began, Clock.now().seconds() + margin),
-) is some(visit) {
+while sessions.next(() => none, visitor_of, line => time_of(line, log_began, margin))
+    is some(visit) {
   report(visit)
 }
 ```
@@ -159,6 +170,38 @@ while sessions.next(
 - Times that wait count as one, the greatest. That may change a session's reason or its place in the
   order, but never its items, start or end.
 - Sessions that had already closed come first, whatever closed them.
+
+### Following two live logs
+In an Interleave, a quiet log keeps its turn, and the other's lines go unread. So merge the logs by
+time instead. This gives the earliest line that any of them has, and fails only if none has a line.
+LiveLog stands for your own type of log.
+
+```stet
+// A log, and a line that has been read from it but not passed on.
+data Feed { log: LiveLog, line: Line? = none, has_ended: Bool = false }
+
+fn earliest_line(edit feeds: [Feed], log_began: Int, margin: Int) -> Line? {
+  for edit feed in feeds {
+    if feed.line is not none or feed.has_ended { continue }
+    feed.line = feed.log.next_line() catch NoLineYet { continue }
+    feed.has_ended = feed.line is none
+  }
+
+  if feeds.all(feed => feed.line is none and feed.has_ended) { return none }
+  edit earliest = try feeds.min_by(feed => {
+    feed.line.map(line => time_of(line, log_began, margin)) else Int.max_value()
+  })
+
+  some(earliest.line.take() else fail NoLineYet {})
+}
+```
+
+With `var feeds = [Feed { log: first }, Feed { log: second }]`, the loop's `next_line()` is
+`earliest_line(edit feeds, log_began, margin)`.
+- When the loop is stopped, a feed may still hold a line. To get the rest of the visits, set each
+  feed's `has_ended`, and hand in that same call in place of `none`.
+- The logs share one clock. A line that turns up after a later one from the other log has been passed
+  on counts as happening at that later time, whatever `allowed_delay` is.
 
 ## Pausing and failures
 To pause, stop asking. A copy of the adaptors and the source's state resumes from the same place.

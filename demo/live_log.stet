@@ -24,6 +24,10 @@ pub fn believed(time: Int, earliest: Int, latest: Int) -> Int {
   if earliest <= time <= latest { time } else { earliest }
 }
 
+fn time_of(line: Line, log_began: Int, margin: Int) -> Int {
+  believed(second_of(line), log_began, Clock.now().seconds() + margin)
+}
+
 pub fn follow(
   edit sessions: Sessions<Text, Line>,
   log_began: Int,
@@ -39,7 +43,7 @@ pub fn follow(
       // One request can read a busy log for ever, so look for a cancel before each line too.
       () => if tasks.yield_now() { next_line() } else { fail NoLineYet {} },
       visitor_of,
-      line => believed(second_of(line), log_began, Clock.now().seconds() + margin),
+      line => time_of(line, log_began, margin),
     ) catch NoLineYet {
       if tasks.is_canceled() { break }  // Lines may be unread, so the time mustn't be given.
       quiet = sessions.next_at(now) else {
@@ -62,11 +66,26 @@ pub fn report_the_rest(
   margin: Int,
   report: fn(Session<Text, Line>),
 ) {
-  while sessions.next(
-    () => none,
-    visitor_of,
-    line => believed(second_of(line), log_began, Clock.now().seconds() + margin),
-  ) is some(visit) {
+  while sessions.next(() => none, visitor_of, line => time_of(line, log_began, margin))
+      is some(visit) {
     report(visit)
   }
+}
+
+// A log, and a line that has been read from it but not passed on.
+pub data Feed { log: LiveLog, line: Line? = none, has_ended: Bool = false }
+
+pub fn earliest_line(edit feeds: [Feed], log_began: Int, margin: Int) -> Line? {
+  for edit feed in feeds {
+    if feed.line is not none or feed.has_ended { continue }
+    feed.line = feed.log.next_line() catch NoLineYet { continue }
+    feed.has_ended = feed.line is none
+  }
+
+  if feeds.all(feed => feed.line is none and feed.has_ended) { return none }
+  edit earliest = try feeds.min_by(feed => {
+    feed.line.map(line => time_of(line, log_began, margin)) else Int.max_value()
+  })
+
+  some(earliest.line.take() else fail NoLineYet {})
 }

@@ -1,8 +1,9 @@
 #!/bin/sh
 # Checks that each block of code in README.md, from "Following a live log" on, is in
-# demo/live_log.stet word for word. The tests run that file, so they test the code as it's printed.
+# demo/live_log.stet word for word, but for `pub`. The tests run that file, so they test the code as
+# it's printed.
 awk '
-  { $1 = $1 }
+  { sub(/^pub /, ""); $1 = $1 }
   FILENAME != "README.md" { tested = tested "\n" $0; next }
   /^### Following a live log/ { has_begun = 1 }
   !has_begun { next }

@@ -1,12 +1,9 @@
-// Following two live logs at once.
-import lazy { Interleave, Session, Sessions }
-import ../demo/live_log { Line, LiveLog, NoLineYet }
+// README.md's way to follow two live logs at once.
+import lazy { Session, Sessions }
+import ../demo/live_log { Feed, Line, LiveLog, NoLineYet, earliest_line }
 import ./sessions_live { line_at }
 
-data Both { logs: List<LiveLog>, turns: Interleave = Interleave(2) }
-
-fn Both.new(take logs: List<LiveLog>) -> Both { Both { logs } }
-fn Both.next_line(edit self) -> Line? { @turns.next(number => @logs[number].next_line()) }
+fn feed_of(lines: [Line]) -> Feed { Feed { log: LiveLog { lines: Deque.of(lines) } } }
 
 fn idle(lines: [Line]) -> Session<Text, Line> {
   last = lines[lines.size - 1]
@@ -22,15 +19,29 @@ fn idle(lines: [Line]) -> Session<Text, Line> {
 test "a quiet log doesn't split a visit in the other" {
   quiet = [line_at("b", 0)]
   busy = [0, 8, 16].map(second => line_at("a", second))
-  var both = Both([LiveLog { lines: Deque.of(quiet) }, LiveLog { lines: Deque.of(busy) }])
+  var feeds = [feed_of(quiet), feed_of(busy)]
   var sessions = Sessions<Text, Line>(10), visits = List<Session<Text, Line>>()
   expect lazy.collect_into(edit visits, () => {
-    sessions.next(() => both.next_line(), line => line.visitor, line => line.second)
+    sessions.next(() => earliest_line(edit feeds, 0, 0), line => line.visitor, line => line.second)
   }) fails NoLineYet {}
 
   expect visits == [idle(quiet)]
   expect sessions.next_at(16) is none
   expect lazy.collect(() => sessions.next_at(27)) == [idle(busy)]
+}
+
+test "a wildly future line doesn't hold its log back behind the other" {
+  wild = Line { ..line_at("a", 0), second: 1_800_000_000_000 }
+  var feeds = [feed_of([wild, line_at("a", 2)]), feed_of([line_at("b", 1), line_at("b", 3)])]
+  lines = lazy.collect(() => earliest_line(edit feeds, 0, 0), limit: 4)
+  expect lines.map(line => line.arrives) == [0, 1, 2, 3]
+}
+
+test "feeds that are marked as ended give the lines that they hold, and read no more" {
+  var feeds = [feed_of([line_at("a", 0), line_at("a", 1)]), feed_of([line_at("b", 5)])]
+  expect earliest_line(edit feeds, 0, 0) == line_at("a", 0)
+  for edit feed in feeds { feed.has_ended = true }
+  expect lazy.collect(() => earliest_line(edit feeds, 0, 0)) == [line_at("b", 5)]
 }
 
 type Small = Int where 0 <= it <= 3
@@ -52,8 +63,16 @@ test "however a log's lines are shared between two, the loop gives the same visi
   edit shorter = logs[each(0, 1)]
   if each(false, true) { shorter.closes = shorter.lines.last()?.second else began }
 
-  var both = Both(logs), sessions = Sessions<Text, Line>(10), visits = List<Session<Text, Line>>()
-  live_log.follow(edit sessions, began, 0, 0, () => both.next_line(), visit => visits.push(visit))
+  var feeds = logs.map(log => Feed { log })
+  var sessions = Sessions<Text, Line>(10), visits = List<Session<Text, Line>>()
+  live_log.follow(
+    edit sessions,
+    began,
+    0,
+    0,
+    () => earliest_line(edit feeds, began, 0),
+    visit => visits.push(visit),
+  )
 
   var single = Sessions<Text, Line>(10)
   expected = lazy.collect(() => {
