@@ -23,3 +23,51 @@ test "the last chunk of a zip comes after a source breaks for good, or ends too 
     == [[(4, 4), (5, 5)]]
   expect zip.into_unpaired() == (some(6), none)
 }
+
+// Where `() => none` is handed in, from the innermost place outwards.
+type Ended = nothing | source | inner_zip | outer_zip
+
+// Where README.md says to hand it in after one more failure.
+table after_failure(ended: Ended) -> Ended { _ => :source }
+
+fn zip_lists<A: Copy + Owned, B: Copy + Owned>(left: [A], right: [B]) -> List<(A, B)> {
+  List.filled_by(min(left.size, right.size), at => (copy left[at], copy right[at]))
+}
+
+fn in_twos<T: Copy + Owned>(items: [T]) -> List<List<T>> { items.chunks(2).map(two => copy two) }
+
+// There are chunks below, between and above two zips.
+test "every pair that the sources can make is given, wherever one breaks or ends" (
+  first: List<u8>,
+  second: List<u8>,
+  third: List<u8>,
+  is_broken: Bool,
+) {
+  var a = watch(first, stalls: List.filled(first.size, false) + [is_broken])
+  var b = watch(second), c = watch(third)
+  var low = Chunks<u8>(2), inner = Zip<List<u8>, u8>()
+  var middle = Chunks<Pair>(2), outer = Zip<u8, List<Pair>>()
+  var top = Chunks<(u8, List<Pair>)>(2), found = List<List<(u8, List<Pair>)>>()
+  var ended = Ended.nothing
+  for _ in Ended.all {
+    lazy.collect_into(edit found, () => top.next(() => {
+      if ended == :outer_zip { return none }
+      outer.next(
+        () => c.next(),
+        () => middle.next(() => {
+          if ended == :inner_zip { return none }
+          inner.next(
+            () => low.next(() => if ended == :source { none } else { a.next() }),
+            () => b.next(),
+          )
+        }),
+      )
+    })) catch _ {
+      ended = after_failure(ended)
+    }
+  }
+
+  expect found == in_twos(zip_lists(third, in_twos(zip_lists(in_twos(first), second))))
+}
+
+type Pair = (List<u8>, u8)
