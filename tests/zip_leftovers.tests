@@ -19,8 +19,7 @@ test "the last chunk of a zip comes after a source breaks for good, or ends too 
 
   expect found == [[(1, 1), (2, 2), (3, 3)]]
   expect failure == if is_broken { "broken" } else { "mismatch" }
-  expect lazy.collect(() => chunks.next(() => zip.next(() => left.next(), () => none)))
-    == [[(4, 4), (5, 5)]]
+  expect lazy.collect(() => chunks.next(() => none)) == [[(4, 4), (5, 5)]]
   expect zip.into_unpaired() == (some(6), none)
 }
 
@@ -28,7 +27,11 @@ test "the last chunk of a zip comes after a source breaks for good, or ends too 
 type Ended = nothing | source | inner_zip | outer_zip
 
 // Where README.md says to hand it in after one more failure.
-table after_failure(ended: Ended) -> Ended { _ => :source }
+table after_failure(ended: Ended) -> Ended {
+  :nothing => :source
+  :source  => :inner_zip
+  else     => :outer_zip
+}
 
 fn zip_lists<A: Copy + Owned, B: Copy + Owned>(left: [A], right: [B]) -> List<(A, B)> {
   List.filled_by(min(left.size, right.size), at => (copy left[at], copy right[at]))
