@@ -33,7 +33,40 @@ fn follow_until_stopped(traffic: Traffic) {
   Console.print("{traffic.name}: stopped after {took}")
 }
 
+// Three million lines make visits of ten each. The sixth is stamped in milliseconds.
+fn follow_long_log() {
+  line_count = 3_000_000
+  began = Clock.now().seconds() - line_count - 3600
+  var sessions = Sessions<Text, Line>(10), pulled = 0, quiet_count = 0
+  live_log.follow(
+    edit sessions,
+    began,
+    margin: 5,
+    allowed_delay: 0,
+    () => {
+      if pulled == line_count { return none }
+      arrives = began + pulled
+      line = Line {
+        visitor: "{pulled / 10}",
+        second: if pulled == 5 { arrives * 1000 } else { arrives },
+        arrives,
+      }
+
+      pulled += 1
+      line
+    },
+    visit => {
+      if visit.items.size != 10 { panic("visit {visit.key} isn't whole") }
+      if visit.reason == :idle { quiet_count += 1 }
+    },
+  )
+
+  // The last two are still within the gap when the log ends.
+  if quiet_count != line_count / 10 - 2 { panic("{quiet_count} visits went idle") }
+}
+
 fn main() {
+  follow_long_log()
   for traffic in Traffic.all {
     _ = tasks.within(1s, () => follow_until_stopped(traffic))
     tasks.cancel_when(() => follow_until_stopped(traffic), () => { _ = tasks.sleep(1s) })
