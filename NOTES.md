@@ -6,8 +6,8 @@ None.
 ## Rules that must always hold
 1. Collecting an adaptor's output gives me what the obvious list version gives.
 2. Pausing and resuming changes nothing, even if the pause is a failure of a function I handed in,
-   provided that it failed before moving its source on or editing a scan's value. The one exception
-   is the reason and order in rule 14.
+   provided that it failed before moving its source on or editing a scan's value. The one
+   exception is the reason and order in rule 14.
 3. No item is pulled before it's needed, and no adaptor asks a source again once it has ended.
 4. The item that closes a group is kept, and starts the next group.
 5. A strict zip gives me every pair before a mismatch, reports the mismatch only on reaching it, and
@@ -34,9 +34,9 @@ None.
 12. A session that's still within its limits at a time that I give stays open, and its key's next
     item can join it.
 13. An item that was read before a time was given counts before it. Only a failure of my key or time
-    function leaves an item unplaced. The time then waits until that item is placed, and takes effect
-    before the source is asked again. Meanwhile I get the sessions that have closed, and the others
-    stay open.
+    function leaves an item unplaced. The time then waits until that item is placed, and takes
+    effect before the source is asked again. Meanwhile I get the sessions that have closed, and the
+    others stay open.
 14. A failure of my key or time function never changes which items share a session, or its start or
     end, given the same times between the same pulls. Times that wait count as one, the greatest,
     which may change a session's reason or its place in the order.

@@ -89,8 +89,23 @@ they closed, and those that close together in the order of their first items.
 ### Following a live log
 `next_at(time)` gives the time now, in the items' unit, and takes steps 1 and 2 alone. It isn't an
 item, so it starts no session and changes no session's items or end. It returns the next closed
-session, or none if there's none for now, which isn't the end. Repeat it until it returns none, and
-then go back to `next`.
+session, or none if there's none for now, which isn't the end. Repeat it until it returns none, or
+go back to `next`, which gives the other closed sessions before it reads any more.
+
+- **A time that runs ahead of the log's own can cut a visit short.** Its session closes, though a
+  line that would have joined it is still on its way, and that line starts another. The clock never
+  goes back, so lines with earlier times also count as happening at the time that you gave. Give the
+  time only when you've read all that the log has, and take off an `allowed_delay` that covers how
+  late a line can be written and how far the two clocks can differ. A time in the wrong unit can be
+  a wildly future one.
+- If a key or time function has failed, its item is kept, and counts before any time that you give
+  meanwhile. That time waits until `next` has placed the item, and takes effect before the source is
+  asked again. Until then you get the sessions that have closed, and the others stay open. A time
+  doesn't wait for lines that are still unread, so give it when the source has no line, and not
+  after every failure.
+- Times that wait count as one, the greatest. That may change a session's reason or its place in the
+  order, but never its items, start or end.
+- Sessions that had already closed come first, whatever closed them.
 
 In this loop, `sessions` is a `Sessions<Text, Line>(idle_gap: 1800)`, and your `next_line()` fails
 with NoLineYet while there's no new line. It needs `import tasks`.
@@ -123,15 +138,15 @@ while tasks.yield_now() {
 **Give the time only when every line so far has reached the sessions.** The loop takes NoLineYet to
 mean that, so `next_line` mustn't read through an adaptor that can hold lines back. No
 `allowed_delay` makes up for one, since it holds them for as long as a log is quiet.
-- Chunks, Groups, Split and Windows hold the lines of an unfinished chunk, group, piece or window, and
-  another Sessions holds those of its open sessions. Use them on each visit's `items` instead, or
-  don't give the time.
+- Chunks, Groups, Split and Windows hold the lines of an unfinished chunk, group, piece or window,
+  and another Sessions holds those of its open sessions. Use them on each visit's `items` instead,
+  or don't give the time.
 - Zip and Interleave leave one source's lines waiting while another has none. See Following two live
   logs.
 - Scan and `Windows(1)` are safe, since they pass each line on before they ask for another.
 
-The loop doesn't believe a line that's from before `log_began`, or more than `margin` seconds ahead of the
-time of day. A line within the margin does move the clock, so keep that well under the gap.
+The loop doesn't believe a line that's from before `log_began`, or more than `margin` seconds ahead
+of the time of day. A line within the margin does move the clock, so keep that well under the gap.
 
 ```stet
 fn believed(time: Int, earliest: Int, latest: Int) -> Int {
@@ -143,11 +158,15 @@ fn time_of(line: Line, log_began: Int, margin: Int) -> Int {
 }
 ```
 
-The loop stops when the log ends, or when its task is canceled or out of time. A report that has begun
-then has up to 5 s to finish. Stopping leaves the other visits in `sessions`, so make that outside the
-work that's canceled, such as before `tasks.within`. Afterwards, run the loop again to carry on, or
-hand in an ended source to get them all. Those that were still open come as `:source_ended`. Do this
-outside the canceled work too, where `report` can still wait and save:
+### Stopping the loop
+The loop stops when the log ends, or when its task is canceled or out of time. A report that has
+begun then has up to 5 s to finish. If `next_line` has a loop of its own, as it does if it skips
+lines with `next_where`, look for a cancel in there too.
+
+Stopping leaves the other visits in `sessions`, so make that outside the work that's canceled, such
+as before `tasks.within`. Afterwards, run the loop again to carry on, or hand in an ended source to
+get them all. Those that were still open come as `:source_ended`. Do this outside the canceled work
+too, where `report` can still wait and save:
 
 ```stet
 while sessions.next(() => none, visitor_of, line => time_of(line, log_began, margin))
@@ -155,21 +174,6 @@ while sessions.next(() => none, visitor_of, line => time_of(line, log_began, mar
   report(visit)
 }
 ```
-
-- **A time that runs ahead of the log's own can cut a visit short.** Its session closes, though a
-  line that would have joined it is still on its way, and that line starts another. The clock never
-  goes back, so lines with earlier times also count as happening at the time that you gave. Give the
-  time only when you've read all that the log has, and take off an `allowed_delay` that covers how
-  late a line can be written and how far the two clocks can differ. A time in the wrong unit can be
-  a wildly future one.
-- If a key or time function has failed, its item is kept, and counts before any time that you give
-  meanwhile. That time waits until `next` has placed the item, and takes effect before the source is
-  asked again. Until then you get the sessions that have closed, and the others stay open. It doesn't
-  wait for lines that are still unread, so give the time when the source has no line, and not after
-  every failure.
-- Times that wait count as one, the greatest. That may change a session's reason or its place in the
-  order, but never its items, start or end.
-- Sessions that had already closed come first, whatever closed them.
 
 ### Following two live logs
 In an Interleave, a quiet log keeps its turn, and the other's lines go unread. So merge the logs by
@@ -200,8 +204,8 @@ With `var feeds = [Feed { log: first }, Feed { log: second }]`, the loop's `next
 `earliest_line(edit feeds, log_began, margin)`.
 - When the loop is stopped, a feed may still hold a line. To get the rest of the visits, set each
   feed's `has_ended`, and hand in that same call in place of `none`.
-- The logs share one clock. A line that turns up after a later one from the other log has been passed
-  on counts as happening at that later time, whatever `allowed_delay` is.
+- The logs share one clock. A line that turns up after a later one from the other log has been
+  passed on counts as happening at that later time, whatever `allowed_delay` is.
 
 ## Pausing and failures
 To pause, stop asking. A copy of the adaptors and the source's state resumes from the same place.
@@ -225,9 +229,9 @@ Asking again doesn't help in these cases:
   it to the adaptor just above the zip, as after a mismatch.
 - **Your function always fails on some item,** such as a malformed line. The item is never skipped,
   so hand in a function that has an answer for it.
-- **A zip has found a mismatch.** Every later request fails in the same way. To get everything that's
-  held above it, hand `() => none` in the zip's place to the adaptor just above it, and ask the
-  outermost adaptor until it returns none. For chunks of a zip, that's `chunks.next(() => none)`.
+- **A zip has found a mismatch.** Every later request fails in the same way. To get everything
+  that's held above it, hand `() => none` in the zip's place to the adaptor just above it, and ask
+  the outermost adaptor until it returns none. For chunks of a zip, that's `chunks.next(() => none)`.
   Ending a source or a zip may make a zip further up report a mismatch, so do this for each in turn,
   from the innermost outwards. `zip.into_unpaired()` gives what the zip itself holds.
 
@@ -292,7 +296,11 @@ Where the proofs stop:
 - That Sessions panics on a bad limit and on no other input, and that a key which keeps failing
   doesn't hold back the sessions that its item's time closed.
 - The loop for a live log, which tests/sessions_live.tests runs on a simulated day of 30 visits. Each
-  comes whole, within one wait of the gap and the allowed delay having passed.
+  comes whole, within one wait of the gap and the allowed delay having passed. It's also run on
+  wild times, on two logs, and with a stop at any moment. test/live_loop.stet stops it on the real
+  clock, on quiet and busy logs, and gives it three million lines. test/readme.sh checks that the
+  code printed here is the code that's tested, in demo/live_log.stet.
+- The advice on a broken source and on a zip's mismatch.
 - That a program which gives Sessions its own types can be released (test/importer.sh).
 - Memory in bytes: test/memory.stet makes 20 million requests of each adaptor, with a source that
   keeps failing, and the process's peak may grow by 8 MB in all. It also checks that skipped items
