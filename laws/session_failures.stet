@@ -108,8 +108,6 @@ proof fn greater_time_is_enough(
 
   early = state.after_time(limits, first)
   counts_what_closes(state, limits, first, outline)
-  counts_what_closes(early, limits, second, outline)
-  counts_what_closes(state, limits, max(first, second), outline)
   closes_in_two_parts(state.open, limits, early.clock, max(early.clock, second), outline)
 }
 
