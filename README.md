@@ -225,15 +225,16 @@ Asking again doesn't help in these cases:
   may come, have the step fail instead.
 - **A source is broken for good.** Hand in `() => none` in its place, to get the unfinished chunk,
   group or piece, or every open session. In a stack, hand it to the innermost adaptor, or what that
-  one holds is left out. But a zip would take that for a mismatch, so if the innermost is a zip, hand
-  it to the adaptor just above the zip, as after a mismatch.
+  one holds is left out. But a zip would take that for a mismatch, so if the innermost is a zip,
+  hand it to the adaptor just above the zip, as after a mismatch.
 - **Your function always fails on some item,** such as a malformed line. The item is never skipped,
   so hand in a function that has an answer for it.
 - **A zip has found a mismatch.** Every later request fails in the same way. To get everything
   that's held above it, hand `() => none` in the zip's place to the adaptor just above it, and ask
-  the outermost adaptor until it returns none. For chunks of a zip, that's `chunks.next(() => none)`.
-  Ending a source or a zip may make a zip further up report a mismatch, so do this for each in turn,
-  from the innermost outwards. `zip.into_unpaired()` gives what the zip itself holds.
+  the outermost adaptor until it returns none. For chunks of a zip, that's
+  `chunks.next(() => none)`. Ending a source or a zip may make a zip further up report a mismatch,
+  so do this for each in turn, from the innermost outwards. `zip.into_unpaired()` gives what the zip
+  itself holds.
 
 ## What's proved
 The laws in laws/ cover a source of any finite length, with failures of the source or of your
