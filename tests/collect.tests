@@ -24,3 +24,12 @@ test "collect_into resumes after a failure" (items: List<Int>, stalls: List<Bool
   expect collected == items.first_items(limit)
   expect source.answers() == min(Int(limit), items.size + 1)
 }
+
+test "collecting remembers no end, and leaves alone a list that's already past its limit" {
+  var queue = Deque<Int>.of([1, 2]), list: List<Int> = [7, 8, 9]
+  expect lazy.collect(() => queue.pop_front()) == [1, 2]
+  queue.push_back(3)
+  lazy.collect_into(edit list, () => queue.pop_front(), limit: 2)
+  expect list == [7, 8, 9] and queue.size == 1
+  expect lazy.collect(() => queue.pop_front()) == [3]
+}

@@ -1,5 +1,5 @@
 import lazy { Scan }
-import ./helpers { Stalls, count_up, retry, watch }
+import ./helpers { Stalled, Stalls, Watched, count_up, retry, watch }
 
 test "running totals of an endless source" {
   var last = 0, totals = Scan<Int, Int>(100)
@@ -63,4 +63,25 @@ test "next_with edits the running value in place" (
 
   expect retry(() => scan.next_with(() => source.next(), (edit _, _) => true)) is none
   expect scan.value == Set.of(items)
+}
+
+test "the edits of an update that fails aren't undone, and it's given the same item again" {
+  var source = watch<Int>([1, 2, 3]), scan = Scan<Int, Int>(0)
+  var stalls = Stalls { plan: [false, true] }
+  expect add_next(edit scan, edit source, edit stalls) == 1
+  expect add_next(edit scan, edit source, edit stalls) fails Stalled {}
+  expect scan.value == 3
+  expect lazy.collect(() => add_next(edit scan, edit source, edit stalls)) == [5, 8]
+}
+
+// The update adds the item before it has the chance to fail.
+fn add_next(edit scan: Scan<Int, Int>, edit source: Watched<Int>, edit stalls: Stalls) -> Int? {
+  scan.next_with(
+    () => source.next(),
+    (edit total, n) => {
+      total += n
+      stalls.pass()
+      total
+    },
+  )
 }

@@ -54,3 +54,19 @@ test "a summary of none doesn't end the windows" {
   found = lazy.collect(() => windows.next_with(() => source.next(), window => window.find(2)))
   expect found == [none, 1]
 }
+
+test "a window whose summary failed can be copied, and a long stride skips only when it must" {
+  var source = watch<Int>([1, 2, 3, 4, 5, 6, 7]), windows = Windows<Int>(2, stride: 3)
+  var stalls = Stalls { plan: [true] }
+  expect windows.next_with(() => source.next(), _ => stalls.pass()) fails Stalled {}
+  expect windows.next(() => source.next()) == [1, 2] and source.given == 2
+  expect windows.next(() => source.next()) == [4, 5] and source.given == 5
+  expect windows.next(() => source.next()) is none and source.given == 7
+}
+
+test "handing in an ended source gives no short window, and ends the windows for good" {
+  var source = watch<Int>([1, 2, 3], stalls: [false, false, true]), windows = Windows<Int>(3)
+  expect windows.next(() => source.next()) fails Stalled {}
+  expect windows.next(() => none) is none
+  expect windows.next(() => source.next()) is none and source.given == 2
+}
