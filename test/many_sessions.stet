@@ -2,18 +2,13 @@
 // item's cost grew with that number, it wouldn't finish. Those sessions need more room than
 // memory.stet allows, so this checks that the peak stops growing once the first tenth has gone by.
 import lazy { CloseReason, Session, Sessions }
-import unix { Process }
+import ./meter { Meter }
 
 const item_count = 10_000_000
 const crowd = 100_000
 
 // Keeping even one byte for each item would go past this.
 const allowed_growth = 4 << 20
-
-fn peak_bytes() -> Int {
-  :ok(_, _, peak) = Process.resource_usage() else panic("the peak memory can't be read")
-  peak
-}
 
 // The items are 0, 1, 2 and so on. `is_right` gets a session's number, the session, and how many
 // items had been pulled when it was given.
@@ -26,11 +21,11 @@ fn check(
   is_right: fn(Int, Session<Int, Int>, Int) -> Bool,
 ) {
   started = Clock.monotonic()
-  var pulled = 0, given = 0, settled_peak: Int? = none, growth = 0
+  var pulled = 0, given = 0, settled: Meter? = none
   while sessions.next(() => {
-    if pulled == item_count / 10 { settled_peak = peak_bytes() }
+    if pulled == item_count / 10 { settled = Meter(allowed_growth) }
     if pulled == item_count {
-      growth = peak_bytes() - (settled_peak else panic("{name}: no peak was taken"))
+      (settled else panic("{name}: no peak was taken")).check(name)
       return none
     }
 
@@ -42,14 +37,11 @@ fn check(
   }
 
   if given != count { panic("{name}: there were {given} sessions") }
-  report =
-    "{name}: {Clock.monotonic() - started}, and the peak grew by {growth.with_commas()} bytes"
-  if growth > allowed_growth { panic("{report}") }
-  Console.print(report)
+  Console.print("{name}: {Clock.monotonic() - started}")
 }
 
 fn main() {
-  first_peak = peak_bytes()
+  whole_run = Meter(allowed_growth)
 
   // This holds the least, so it goes first, or an earlier peak would hide its growth.
   check(
@@ -92,6 +84,5 @@ fn main() {
     },
   )
 
-  // A process can start with its parent's peak, which would hide any growth below that.
-  if peak_bytes() - first_peak <= allowed_growth { panic("the peak didn't show the open sessions") }
+  whole_run.check_saw("the open sessions")
 }

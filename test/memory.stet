@@ -1,7 +1,7 @@
 // Checks that memory follows the piece in hand. The laws count items, so they can't see a list's
 // spare room or a leak. This watches the process's peak instead.
 import lazy { Chunks, Groups, Interleave, Scan, Sessions, Split, Windows, Zip }
-import unix { Process }
+import ./meter { Meter }
 
 // Keeping even one byte for each request would go well past the allowance.
 const request_count = 20_000_000
@@ -22,53 +22,37 @@ fn Source.next(edit self) -> Item? fails Stalled {
   Item { number: @given, payload: Box.of(@given) }
 }
 
-fn peak_bytes() -> Int {
-  :ok(_, _, peak) = Process.resource_usage() else panic("the peak memory can't be read")
-  peak
-}
-
-data Meter { start: Int }
-
-fn Meter.growth(self) -> Int { peak_bytes() - @start }
-
-fn Meter.check(self, name: Str) {
-  growth = @growth()
-  if growth > allowed_growth {
-    panic("{name}: the peak grew by {growth.with_commas()} bytes")
-  }
-
-  Console.print("{name}: the peak has grown by {growth.with_commas()} bytes so far")
-}
-
 // Makes many requests, some of which fail, and drops their answers.
-fn Meter.check_flat<T>(self, name: Str, request: fn() -> T? fails Stalled) {
+fn check_flat<T>(meter: Meter, name: Str, request: fn() -> T? fails Stalled) {
   for _ in 0..request_count {
     answer = request() catch Stalled { continue }
     if answer is none { panic("{name}: an endless source ended") }
   }
 
-  @check(name)
+  meter.check(name)
 }
 
 fn check_long_sources(meter: Meter) {
   var source = Source {}, chunks = Chunks<Item>(3)
-  meter.check_flat("chunks", () => chunks.next(() => source.next()))
+  check_flat(meter, "chunks", () => chunks.next(() => source.next()))
 
   for stride in [1, 5] {
     var windows = Windows<Item>(3, stride)
-    meter.check_flat("windows by {stride}", () => windows.next(() => source.next()))
-    meter.check_flat(
+    check_flat(meter, "windows by {stride}", () => windows.next(() => source.next()))
+    check_flat(
+      meter,
       "lent windows by {stride}",
       () => windows.next_with(() => source.next(), window => window.size),
     )
   }
 
   var groups = Groups<Int, Item>()
-  meter.check_flat("groups", () => groups.next(() => source.next(), item => item.number / 3))
+  check_flat(meter, "groups", () => groups.next(() => source.next(), item => item.number / 3))
 
   // Key 0 keeps filling its sessions, and each other key is seen once and goes idle.
   var sessions = Sessions<Int, Item>(4, most_items: 3)
-  meter.check_flat(
+  check_flat(
+    meter,
     "sessions",
     () => sessions.next(
       () => source.next(),
@@ -78,20 +62,21 @@ fn check_long_sources(meter: Meter) {
   )
 
   var split = Split<Item>()
-  meter.check_flat("split", () => split.next(() => source.next(), item => item.number % 3 == 0))
+  check_flat(meter, "split", () => split.next(() => source.next(), item => item.number % 3 == 0))
 
   var scan = Scan<Int, Item>(0)
-  meter.check_flat("scan", () => scan.next(() => source.next(), (count, _) => count + 1))
-  meter.check_flat(
+  check_flat(meter, "scan", () => scan.next(() => source.next(), (count, _) => count + 1))
+  check_flat(
+    meter,
     "scan in place",
     () => scan.next_with(() => source.next(), (edit count, _) => replace(edit count, 0)),
   )
 
   var turns = Interleave(3)
-  meter.check_flat("interleave", () => turns.next(_ => source.next()))
+  check_flat(meter, "interleave", () => turns.next(_ => source.next()))
 
   var other = Source { calls: 2 }, zip = Zip<Item, Item>()
-  meter.check_flat("zip", () => {
+  check_flat(meter, "zip", () => {
     zip.next(() => source.next(), () => other.next()) catch lazy.UnequalLengths { none }
   })
 }
@@ -153,16 +138,15 @@ fn check_crowds_leave(meter: Meter) {
   meter.check("after crowds")
 }
 
-// Shows that the meter sees what's held. A process can start with its parent's peak, which would
-// hide any growth below that.
+// Shows that the meter sees what's held.
 fn check_meter(meter: Meter) {
   var last = 0
   held = lazy.collect(() => count_up(edit last), limit: request_count / 8)
-  if meter.growth() <= allowed_growth { panic("the meter missed a list of {held.size} Ints") }
+  meter.check_saw("a list of {held.size} Ints")
 }
 
 fn main() {
-  meter = Meter { start: peak_bytes() }
+  meter = Meter(allowed_growth)
   check_long_sources(meter)
   check_long_skips(meter)
   check_room_is_given_back(meter)
