@@ -1,18 +1,9 @@
 // README.md's way to follow a live log, on a simulated quiet site.
-import lazy { Session, Sessions }
+import lazy { Session }
 import random
 import tasks
 import ../demo/live_log { Line, LiveLog }
-
-const gap = 1800
-const margin = 60
-const day = 24 * 3600
-
-fn follow(take log: LiveLog, allowed_delay: Int, report: fn(Session<Text, Line>)) {
-  var sessions = Sessions<Text, Line>(idle_gap: gap)
-  began = Clock.now().seconds() - day
-  live_log.follow(edit sessions, began, margin, allowed_delay, () => log.next_line(), report)
-}
+import ./live_helpers { Site, Visit, day, gap, line_at, margin, visits_of_whole_log }
 
 test "each of a quiet day's visits comes whole, within one wait of being over" {
   start = Clock.now().seconds()
@@ -26,12 +17,16 @@ test "each of a quiet day's visits comes whole, within one wait of being over" {
   }
 
   lines.sort_by(line => line.second)
-  var visitors = List<Text>()
-  follow(LiveLog { lines: Deque.of(lines), closes: start + 2 * day }, 5, visit => {
-    expect visit.items == lines.filter(line => line.visitor == visit.key)
-    expect visit.reason == :idle and 0 < Clock.now().seconds() - 5 - (visit.end + gap) <= 10
-    visitors.push(visit.key)
-  })
+  var log = LiveLog { lines: Deque.of(lines), closes: start + 2 * day }
+  var site = Site(log_began: start - day, allowed_delay: 5), visitors = List<Text>()
+  site.run_loop(
+    () => log.next_line(),
+    visit => {
+      expect visit.items == lines.filter(line => line.visitor == visit.key)
+      expect visit.reason == :idle and 0 < Clock.now().seconds() - 5 - (visit.end + gap) <= 10
+      visitors.push(visit.key)
+    },
+  )
 
   expect visitors.sorted() == List.filled_by(30, visitor => "{visitor}").sorted()
 }
@@ -42,10 +37,9 @@ fn visit_sizes(allowed_delay: Int) -> List<Int> {
   start = Clock.now().seconds()
   lines =
     [0, gap].map(after => Line { visitor: "a", second: start - 60 + after, arrives: start + after })
-  log = LiveLog { lines: Deque.of(lines), closes: start + day }
-  var sizes = List<Int>()
-  follow(log, allowed_delay, visit => sizes.push(visit.items.size))
-  sizes
+  var log = LiveLog { lines: Deque.of(lines), closes: start + day }
+  var site = Site(log_began: start - day, allowed_delay: allowed_delay)
+  site.visits(() => log.next_line()).map(visit => visit.items.size)
 }
 
 test "a time that runs ahead of the log's own cuts a visit short" {
@@ -55,13 +49,11 @@ test "a time that runs ahead of the log's own cuts a visit short" {
 
 test "a line that's stamped in milliseconds doesn't silence the loop" {
   start = Clock.now().seconds()
-  var lines = List.filled_by(20, hour => line_at("a", start + hour * 3600)), quiet_count = 0
+  var lines = List.filled_by(20, hour => line_at("a", start + hour * 3600))
   lines[5].second *= 1000
-  follow(LiveLog { lines: Deque.of(lines), closes: start + day }, 0, visit => {
-    if visit.reason == :idle { quiet_count += 1 }
-  })
-
-  expect quiet_count == 20
+  var log = LiveLog { lines: Deque.of(lines), closes: start + day }
+  var site = Site(log_began: start - day)
+  expect site.visits(() => log.next_line()).count(visit => visit.reason == :idle) == 20
 }
 
 test "a line is believed up to the margin, and no further" {
@@ -71,25 +63,14 @@ test "a line is believed up to the margin, and no further" {
   expect visits.map(visit => visit.start - began) == [if ahead == margin { margin } else { 0 }]
 }
 
-pub fn line_at(visitor: Str, second: Int) -> Line { Line { visitor, second, arrives: second } }
-
 // The visits of a log that began at `began`. Each try at reading a line takes `reading`.
-fn visits_of(lines: [Line], began: Int, reading: Duration) -> List<Session<Text, Line>> {
+fn visits_of(lines: [Line], began: Int, reading: Duration) -> List<Visit> {
   var log = LiveLog { lines: Deque.of(lines), closes: began + (lines.size + 1) * 2 * gap }
-  var sessions = Sessions<Text, Line>(idle_gap: gap), visits = List<Session<Text, Line>>()
-  live_log.follow(
-    edit sessions,
-    began,
-    margin,
-    allowed_delay: 0,
-    () => {
-      _ = Timer.sleep(reading)
-      log.next_line()
-    },
-    visit => visits.push(visit),
-  )
-
-  visits
+  var site = Site(began)
+  site.visits(() => {
+    _ = Timer.sleep(reading)
+    log.next_line()
+  })
 }
 
 type Visitor = Int where 0 <= it <= 2
@@ -115,24 +96,17 @@ test "wild times, wherever they come, change nobody else's visits and give none 
     expect visit.reason == :idle and began <= visit.start <= visit.end <= Clock.now().seconds()
   }
 
-  var true_lines = Deque.of(lines.filter(line => line.visitor != "x"))
-  var sessions = Sessions<Text, Line>(idle_gap: gap)
-  while sessions.next(() => true_lines.pop_front(), line => line.visitor, line => line.second)
-      is some(visit) {
+  for visit in visits_of_whole_log(lines.filter(line => line.visitor != "x")) {
     expect visits.has(Session { ..visit, reason: :idle })
   }
 }
 
 test "the loop stops at its deadline on an empty queue" {
   started = Clock.monotonic()
-  var log = LiveLog { lines: Deque() }, sessions = Sessions<Text, Line>(gap), tries = 0
+  var log = LiveLog { lines: Deque() }, site = Site(log_began: 0), tries = 0
   _ = tasks.within(
     1s,
-    () => live_log.follow(
-      edit sessions,
-      0,
-      margin,
-      0,
+    () => site.run_loop(
       () => {
         tries += 1
         if tries > 1000 { panic("the loop is spinning") }
@@ -159,17 +133,13 @@ test "whenever the loop is stopped, it's prompt, and no line that it has read is
     log.lines.push_back(line_at("{visitor}", second))
   }
 
-  var sessions = Sessions<Text, Line>(idle_gap: 3), reported = 0
+  var site = Site(began, idle_gap: 3), reported = 0
   limit = Duration.from_seconds(stop_after)
   started = Clock.monotonic()
   stop(
     each(Stop.all),
     limit,
-    () => live_log.follow(
-      edit sessions,
-      began,
-      margin,
-      0,
+    () => site.run_loop(
       () => {
         _ = Timer.sleep(300ms)
         log.next_line()
@@ -181,7 +151,7 @@ test "whenever the loop is stopped, it's prompt, and no line that it has read is
   )
 
   expect limit <= Clock.monotonic() - started <= limit + 2s
-  live_log.report_the_rest(edit sessions, began, margin, visit => { reported += visit.items.size })
+  reported += site.rest().sum(visit => visit.items.size)
   expect reported == steps.size - log.lines.size
 }
 
@@ -197,18 +167,14 @@ fn stop(how: Stop, limit: Duration, work: fn()) {
 test "a loop that's stopped with lines unread can carry on, and splits no visit" {
   began = Clock.now().seconds() - day
   lines = List.filled_by(5, number => line_at("a", began + number))
-  var log = LiveLog { lines: Deque.of(lines) }, sessions = Sessions<Text, Line>(gap)
-  var visits = List<Session<Text, Line>>()
+  var log = LiveLog { lines: Deque.of(lines) }, site = Site(began)
+  var visits = List<Visit>()
   how = each(Stop.all)
   for _ in 0..2 {
     stop(
       how,
       1s,
-      () => live_log.follow(
-        edit sessions,
-        began,
-        margin,
-        0,
+      () => site.run_loop(
         () => {
           _ = Timer.sleep(300ms)
           log.next_line()
@@ -219,4 +185,21 @@ test "a loop that's stopped with lines unread can carry on, and splits no visit"
   }
 
   expect visits == [Session { key: "a", items: lines, start: began, end: began + 4, reason: :idle }]
+}
+
+test "the visits that are open at the deadline come afterwards, as if the log had ended" {
+  now = Clock.now().seconds()
+  lines = [line_at("b", now - 2), line_at("a", now - 1), line_at("b", now)]
+  var log = LiveLog { lines: Deque.of(lines) }, site = Site(log_began: now - day)
+  stop(:deadline, 1s, () => { expect site.visits(() => log.next_line()).is_empty() })
+  expect site.rest() == [
+    Visit {
+      key: "b",
+      items: [lines[0], lines[2]],
+      start: now - 2,
+      end: now,
+      reason: :source_ended,
+    },
+    Visit { key: "a", items: [lines[1]], start: now - 1, end: now - 1, reason: :source_ended },
+  ]
 }
