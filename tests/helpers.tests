@@ -10,9 +10,12 @@ pub fn Stalls.pass(edit self) {
   if @plan.remove(0) { fail Stalled {} }
 }
 
+// While it's live, it fails when it has no item, in place of ending.
 pub data Watched<T> {
   items: List<T>,
   stalls: Stalls = Stalls {},
+  is_live: Bool = false,
+  calls: Int = 0,
   given: Size = 0,
   has_ended: Bool = false,
 }
@@ -23,8 +26,10 @@ pub fn watch<T>(take items: List<T>, take stalls: List<Bool> = []) -> Watched<T>
 
 pub fn Watched.next<T: Copy + Owned>(edit self) -> T? {
   if @has_ended { panic("a source was pulled after its end") }
+  @calls += 1
   @stalls.pass()
   if @given == @items.size {
+    if @is_live { fail Stalled {} }
     @has_ended = true
     return none
   }

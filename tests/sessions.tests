@@ -1,27 +1,17 @@
 import lazy { Session, Sessions }
 import sim
 import tasks
-import ./helpers { Stalled, Stalls, watch }
-
-// The item "a10" has the key a and the time 10.
-pub fn key_of(item: Str) -> Text { copy item.first_bytes(1) }
-
-pub fn time_of(item: Str) -> Int {
-  item.trim_prefix(key_of(item)).to_int() else panic("no time")
-}
-
-pub fn describe(session: Session<Text, Text>) -> Text {
-  "[{session.items.join(" ")}] {session.reason.name} {session.start}..{session.end}"
-}
+import ./helpers { Stalled, watch }
+import ./session_helpers { answers, describe, read_log }
 
 // Describes each session, with how many answers the source had given by then. Its end is one.
-fn sessions_of(log: Str, take sessions: Sessions<Text, Text>) -> List<Text> {
-  var source = watch(log.words().map(word => copy word))
+fn sessions_of(lines: Str, take sessions: Sessions<Text, Text>) -> List<Text> {
+  var log = read_log(lines, sessions)
   lazy.collect(() => {
-    session = try sessions.next(() => source.next(), item => key_of(item), item => time_of(item))
-    "{describe(session)} after {source.answers()}"
-  }) catch Stalled {
-    panic("this source has no stalls")
+    session = try log.next()
+    "{describe(session)} after {log.source.answers()}"
+  }) catch _ {
+    panic("nothing was planned to fail")
   }
 }
 
@@ -118,42 +108,11 @@ test "a negative gap or span panics, and so does a limit of no items" {
   expect not is_refused(0, 0, 1)
 }
 
-type Culprit = source | key | time
-
-// What each of `count` requests gives, and how often each function was called.
-data Requests { answers: List<Text> = [], key_calls: Int = 0, time_calls: Int = 0 }
-
-fn ask(count: Int, source_plan: [Bool], key_plan: [Bool], time_plan: [Bool]) -> Requests {
-  var source = watch<Text>(["a0", "b1", "c50"], source_plan), sessions = Sessions<Text, Text>(10)
-  var key_stalls = Stalls { plan: key_plan }, time_stalls = Stalls { plan: time_plan }
-  var requests = Requests {}
-  for _ in 0..count {
-    answer = sessions.next(
-      () => source.next() catch Stalled { fail Culprit.source },
-      item => {
-        requests.key_calls += 1
-        key_stalls.pass() catch Stalled { fail Culprit.key }
-        key_of(item)
-      },
-      item => {
-        requests.time_calls += 1
-        time_stalls.pass() catch Stalled { fail Culprit.time }
-        time_of(item)
-      },
-    ) catch culprit {
-      requests.answers.push("{culprit.name} failed")
-      continue
-    }
-
-    requests.answers.push(answer.map(session => describe(session)) else "none")
-  }
-
-  requests
-}
-
 test "a failure is a pause, and only the function that failed is called again" {
-  requests = ask(6, source_plan: [false, true], key_plan: [], time_plan: [false, false, true])
-  expect requests.answers == [
+  var log = read_log("a0 b1 c50", Sessions(10))
+  log.source.stalls.plan = [false, true]
+  log.time_of.stalls.plan = [false, false, true]
+  expect answers(edit log, 6) == [
     "source failed",
     "time failed",
     "[a0] idle 0..0",
@@ -162,12 +121,13 @@ test "a failure is a pause, and only the function that failed is called again" {
     "none",
   ]
 
-  expect requests.key_calls == 3 and requests.time_calls == 4
+  expect log.key_of.calls == 3 and log.time_of.calls == 4
 }
 
 test "a key that keeps failing doesn't hold back the sessions that its item's time closed" {
-  requests = ask(6, source_plan: [], key_plan: [false, false, true, true], time_plan: [])
-  expect requests.answers == [
+  var log = read_log("a0 b1 c50", Sessions(10))
+  log.key_of.stalls.plan = [false, false, true, true]
+  expect answers(edit log, 6) == [
     "key failed",
     "[a0] idle 0..0",
     "[b1] idle 1..1",
@@ -176,7 +136,7 @@ test "a key that keeps failing doesn't hold back the sessions that its item's ti
     "none",
   ]
 
-  expect requests.key_calls == 5 and requests.time_calls == 3
+  expect log.key_of.calls == 5 and log.time_of.calls == 3
 }
 
 test "handing in an ended source flushes every session" {

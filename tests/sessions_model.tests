@@ -1,7 +1,8 @@
 // Compares Sessions with a slow model, which follows the rule's four steps to the letter.
 import lazy { CloseReason, Length, Session, Sessions, TimeSpan }
 import random
-import ./helpers { Stalled, Stalls, Watched, watch }
+import ./helpers { Stalls, watch }
+import ./session_helpers { Asked, Reader }
 
 data Hit { key: Int, time: Int, number: Int }
 data Limits { gap: TimeSpan, span: TimeSpan?, most: Length? }
@@ -85,48 +86,29 @@ fn with_lists(hits: [Hit], limits: Limits) -> List<Closed> {
 // Which calls of the source and of the two functions fail.
 data Plans { source: List<Bool> = [], key: List<Bool> = [], time: List<Bool> = [] }
 
-// A function that fails as planned. `has_failed` is about its latest call.
-data Asked { stalls: Stalls, answered: List<Hit> = [], has_failed: Bool = false }
+fn key_of(hit: Hit) -> Int { hit.key }
+fn time_of(hit: Hit) -> Int { hit.time }
 
-fn Asked.about(edit self, hit: Hit) -> Hit {
-  @has_failed = true
-  @stalls.pass()
-  @has_failed = false
-  @answered.push(hit)
-  hit
-}
-
-data Reader { source: Watched<Hit>, sessions: Sessions<Int, Hit>, key_of: Asked, time_of: Asked }
-
-fn Reader.new(hits: [Hit], limits: Limits, plans: Plans) -> Reader {
+fn read_hits(hits: [Hit], limits: Limits, plans: Plans) -> Reader<Int, Hit> {
   Reader {
-    source: watch(hits, plans.source),
     sessions: Sessions(limits.gap, limits.span, limits.most),
-    key_of: Asked { stalls: Stalls { plan: plans.key } },
-    time_of: Asked { stalls: Stalls { plan: plans.time } },
+    source: watch(hits, plans.source),
+    key_of: Asked { function: key_of, stalls: Stalls { plan: plans.key } },
+    time_of: Asked { function: time_of, stalls: Stalls { plan: plans.time } },
   }
-}
-
-fn Reader.is_stuck(self) -> Bool { @key_of.has_failed or @time_of.has_failed }
-
-fn Reader.next(edit self) -> Closed? {
-  session = try @sessions.next(
-    () => @source.next(),
-    hit => @key_of.about(hit).key,
-    hit => @time_of.about(hit).time,
-  )
-
-  Closed { session, answers: @source.answers() }
 }
 
 fn check(hits: [Hit], limits: Limits, plans: Plans) {
   var found = List<Closed>()
-  var reader = Reader(hits, limits, plans)
+  var reader = read_hits(hits, limits, plans)
   loop {
-    lazy.collect_into(edit found, () => reader.next()) catch Stalled {
+    lazy.collect_into(edit found, () => {
+      session = try reader.next()
+      Closed { session, answers: reader.source.answers() }
+    }) catch _ {
       // Resume from a copy, which running the original on mustn't disturb.
       saved = copy reader
-      _ = reader.next() catch Stalled { none }
+      _ = reader.next() catch _ { none }
       reader = saved
       continue
     }
@@ -195,27 +177,27 @@ test "sessions match the model on a long, crowded log" {
 }
 
 // Makes an ordinary request, and has the model take the steps that the adaptor got answers for.
-fn Reader.next_beside(edit self, edit model: Model) -> Session<Int, Hit>? {
-  (timed, keyed) = (@time_of.answered.size, @key_of.answered.size)
-  closed = @next() catch Stalled { none }
+fn next_beside(edit reader: Reader<Int, Hit>, edit model: Model) -> Session<Int, Hit>? {
+  (timed, keyed) = (reader.time_of.answered.size, reader.key_of.answered.size)
+  session = reader.next() catch _ { none }
 
   // Only a failure leaves an item unplaced.
-  expect (@key_of.answered.size < @source.given) == @is_stuck()
-  for number in keyed..@time_of.answered.size {
-    if number >= timed { model.move_clock(@time_of.answered[number].time) }
-    if number < @key_of.answered.size {
-      model.add(@key_of.answered[number])
+  expect (reader.key_of.answered.size < reader.source.given) == reader.is_stuck()
+  for number in keyed..reader.time_of.answered.size {
+    if number >= timed { model.move_clock(reader.time_of.answered[number].time) }
+    if number < reader.key_of.answered.size {
+      model.add(reader.key_of.answered[number])
       model.stop_waiting()
     }
   }
 
-  if @source.has_ended { model.end() }
-  closed?.session
+  if reader.source.has_ended { model.end() }
+  session
 }
 
 // Each request gives a time, or is an ordinary one if it's none. Ordinary ones then finish the log.
 fn check_with_times(hits: [Hit], requests: [Int?], limits: Limits, plans: Plans) {
-  var reader = Reader(hits, limits, plans), model = Model { limits }
+  var reader = read_hits(hits, limits, plans), model = Model { limits }
   var found = List<Session<Int, Hit>>(), times = List<Given>()
   for request in requests {
     if request is some(time) {
@@ -226,14 +208,14 @@ fn check_with_times(hits: [Hit], requests: [Int?], limits: Limits, plans: Plans)
       if session is some(given) { found.push(given) }
     } else {
       (was_waiting, answers) = (found.size < model.closed.size, reader.source.answers())
-      if reader.next_beside(edit model) is some(given) { found.push(given) }
+      if next_beside(edit reader, edit model) is some(given) { found.push(given) }
       if was_waiting { expect reader.source.answers() == answers }
     }
   }
 
   while not reader.source.has_ended or found.size < model.closed.size {
     has_ended = reader.source.has_ended
-    if reader.next_beside(edit model) is some(given) {
+    if next_beside(edit reader, edit model) is some(given) {
       found.push(given)
     } else {
       expect not has_ended

@@ -1,161 +1,118 @@
 // Giving Sessions the time, while its source has no new line.
-import lazy { Session, Sessions }
+import lazy { Sessions }
 import ../demo/live_log { believed }
-import ./helpers { Stalled, Stalls }
-import ./sessions { describe, key_of, time_of }
-
-// Follows a live log, whose source fails while it has no line. The line "." is its end.
-data Follower {
-  sessions: Sessions<Text, Text>,
-  lines: Deque<Text> = Deque(),
-  pulls: Int = 0,
-  key_stalls: Stalls = Stalls {},
-  time_stalls: Stalls = Stalls {},
-}
-
-fn follow(take sessions: Sessions<Text, Text>) -> Follower { Follower { sessions } }
-
-fn pull(edit lines: Deque<Text>, edit pulls: Int) -> Text? {
-  pulls += 1
-  line = lines.pop_front() else fail Stalled {}
-  if line == "." { none } else { line }
-}
-
-// Makes ordinary requests until one fails, the source ends, or `limit` sessions have come.
-fn Follower.gives(edit self, log: Str, limit: Size? = none) -> List<Text> {
-  for word in log.words() { @lines.push_back(word) }
-  var found = List<Session<Text, Text>>()
-  lazy.collect_into(edit found, () => {
-    @sessions.next(
-      () => pull(edit @lines, edit @pulls),
-      item => {
-        @key_stalls.pass()
-        key_of(item)
-      },
-      item => {
-        @time_stalls.pass()
-        time_of(item)
-      },
-    )
-  }, limit) catch Stalled {}
-
-  found.map(describe)
-}
-
-// Gives the time until the answer is none, or `limit` sessions have come.
-fn Follower.at(edit self, time: Int, limit: Size? = none) -> List<Text> {
-  lazy.collect(() => @sessions.next_at(time), limit).map(describe)
-}
+import ./session_helpers { gives, gives_at, read_live_log, time_of }
 
 test "the time closes a quiet session once it's past the gap, without asking the source" {
-  var log = follow(Sessions(10))
-  expect log.gives("a0 b5").is_empty()
-  expect log.at(10).is_empty()
-  expect log.at(11) == ["[a0] idle 0..0"]
-  expect log.at(15).is_empty()
-  expect log.at(16) == ["[b5] idle 5..5"]
-  expect log.pulls == 3
+  var log = read_live_log(Sessions(10))
+  expect gives(edit log, "a0 b5").is_empty()
+  expect gives_at(edit log, 10).is_empty()
+  expect gives_at(edit log, 11) == ["[a0] idle 0..0"]
+  expect gives_at(edit log, 15).is_empty()
+  expect gives_at(edit log, 16) == ["[b5] idle 5..5"]
+  expect log.source.calls == 3
 }
 
 test "sessions that one time closes come in the order of their first items" {
-  var log = follow(Sessions(10))
-  expect log.gives("a0 b1 a2").is_empty()
-  expect log.at(50) == ["[a0 a2] idle 0..2", "[b1] idle 1..1"]
-  expect log.gives("a51 .") == ["[a51] source_ended 51..51"]
+  var log = read_live_log(Sessions(10))
+  expect gives(edit log, "a0 b1 a2").is_empty()
+  expect gives_at(edit log, 50) == ["[a0 a2] idle 0..2", "[b1] idle 1..1"]
+  expect gives(edit log, "a51 .") == ["[a51] source_ended 51..51"]
 }
 
 test "the time closes a session that's too long, and one within its limits can still be joined" {
-  var log = follow(Sessions(10, longest_span: 15))
-  expect log.gives("a0 a8 b9 a14").is_empty()
-  expect log.at(16) == ["[a0 a8 a14] too_long 0..14"]
-  expect log.gives("b17 a18 .") == ["[b9 b17] source_ended 9..17", "[a18] source_ended 18..18"]
+  var log = read_live_log(Sessions(10, longest_span: 15))
+  expect gives(edit log, "a0 a8 b9 a14").is_empty()
+  expect gives_at(edit log, 16) == ["[a0 a8 a14] too_long 0..14"]
+  expect gives(edit log, "b17 a18 .")
+    == ["[b9 b17] source_ended 9..17", "[a18] source_ended 18..18"]
 }
 
 test "the time doesn't keep a session alive" {
-  var log = follow(Sessions(10))
-  expect log.gives("a0").is_empty()
-  expect log.at(8).is_empty()
-  expect log.gives("a11 .") == ["[a0] idle 0..0", "[a11] source_ended 11..11"]
+  var log = read_live_log(Sessions(10))
+  expect gives(edit log, "a0").is_empty()
+  expect gives_at(edit log, 8).is_empty()
+  expect gives(edit log, "a11 .") == ["[a0] idle 0..0", "[a11] source_ended 11..11"]
 }
 
 test "an earlier time doesn't move the clock back, and a late item happens at the clock" {
-  var log = follow(Sessions(10))
-  expect log.gives("a100").is_empty()
-  expect log.at(105).is_empty()
-  expect log.at(90).is_empty()
-  expect log.gives("a102 .") == ["[a100 a102] source_ended 100..105"]
+  var log = read_live_log(Sessions(10))
+  expect gives(edit log, "a100").is_empty()
+  expect gives_at(edit log, 105).is_empty()
+  expect gives_at(edit log, 90).is_empty()
+  expect gives(edit log, "a102 .") == ["[a100 a102] source_ended 100..105"]
 }
 
 test "the time may be given before the first item, and after the end" {
-  var log = follow(Sessions(10))
-  expect log.at(50).is_empty()
-  expect log.gives("a0 a55 .") == ["[a0 a55] source_ended 50..55"]
-  expect log.at(1000).is_empty()
-  expect log.gives("").is_empty() and log.pulls == 3
+  var log = read_live_log(Sessions(10))
+  expect gives_at(edit log, 50).is_empty()
+  expect gives(edit log, "a0 a55 .") == ["[a0 a55] source_ended 50..55"]
+  expect gives_at(edit log, 1000).is_empty()
+  expect gives(edit log, "").is_empty() and log.source.calls == 3
 }
 
 test "a time that's given doesn't overflow" {
   least = Int.min_value()
-  var log = follow(Sessions(Int.max_value()))
-  expect log.gives("a{least}").is_empty()
-  expect log.at(-1).is_empty()
-  expect log.at(0) == ["[a{least}] idle {least}..{least}"]
+  var log = read_live_log(Sessions(Int.max_value()))
+  expect gives(edit log, "a{least}").is_empty()
+  expect gives_at(edit log, -1).is_empty()
+  expect gives_at(edit log, 0) == ["[a{least}] idle {least}..{least}"]
 }
 
 test "sessions that are waiting come before those that a later time closes" {
-  var log = follow(Sessions(10))
-  expect log.gives("a0 b1 c2 d3 a9 e12 e14", limit: 2) == ["[b1] idle 1..1", "[c2] idle 2..2"]
-  expect log.at(50) == ["[d3] idle 3..3", "[a0 a9] idle 0..9", "[e12 e14] idle 12..14"]
+  var log = read_live_log(Sessions(10))
+  expect gives(edit log, "a0 b1 c2 d3 a9 e12 e14", limit: 2) == ["[b1] idle 1..1", "[c2] idle 2..2"]
+  expect gives_at(edit log, 50) == ["[d3] idle 3..3", "[a0 a9] idle 0..9", "[e12 e14] idle 12..14"]
 
-  var with_full = follow(Sessions(10, most_items: 3))
-  expect with_full.gives("a0 b1 c5 c6 a9 c12", limit: 1) == ["[b1] idle 1..1"]
-  expect with_full.at(50) == ["[c5 c6 c12] full 5..12", "[a0 a9] idle 0..9"]
+  var with_full = read_live_log(Sessions(10, most_items: 3))
+  expect gives(edit with_full, "a0 b1 c5 c6 a9 c12", limit: 1) == ["[b1] idle 1..1"]
+  expect gives_at(edit with_full, 50) == ["[c5 c6 c12] full 5..12", "[a0 a9] idle 0..9"]
 }
 
 // A caller who reads the time of day for each request gives a new time with each.
 test "each time closes its own sessions, even while others are waiting" {
-  var log = follow(Sessions(10, longest_span: 15))
-  expect log.gives("a0 b1 c2 d3 a9").is_empty()
-  expect log.at(14, limit: 1) == ["[b1] idle 1..1"]
-  expect log.at(16, limit: 1) == ["[c2] idle 2..2"]
-  expect log.at(50, limit: 1) == ["[d3] idle 3..3"]
-  expect log.gives("a20 .") == ["[a0 a9] too_long 0..9", "[a20] source_ended 50..50"]
+  var log = read_live_log(Sessions(10, longest_span: 15))
+  expect gives(edit log, "a0 b1 c2 d3 a9").is_empty()
+  expect gives_at(edit log, 14, limit: 1) == ["[b1] idle 1..1"]
+  expect gives_at(edit log, 16, limit: 1) == ["[c2] idle 2..2"]
+  expect gives_at(edit log, 50, limit: 1) == ["[d3] idle 3..3"]
+  expect gives(edit log, "a20 .") == ["[a0 a9] too_long 0..9", "[a20] source_ended 50..50"]
 }
 
 test "the time doesn't change the sessions that the source's end closed" {
-  var log = follow(Sessions(10))
-  expect log.gives("a0 b1 .", limit: 1) == ["[a0] source_ended 0..0"]
-  expect log.at(50) == ["[b1] source_ended 1..1"]
+  var log = read_live_log(Sessions(10))
+  expect gives(edit log, "a0 b1 .", limit: 1) == ["[a0] source_ended 0..0"]
+  expect gives_at(edit log, 50) == ["[b1] source_ended 1..1"]
 }
 
 test "a time waits for an item whose key or time failed, and takes effect before the next pull" {
-  var log = follow(Sessions(10))
-  edit stalls = if each(false, true) { log.key_stalls } else { log.time_stalls }
+  var log = read_live_log(Sessions(10))
+  edit stalls = if each(false, true) { log.key_of.stalls } else { log.time_of.stalls }
   stalls.plan = [false, true]
-  expect log.gives("a0 a5").is_empty()
-  expect log.at(50).is_empty()
-  expect log.gives("", limit: 1) == ["[a0 a5] idle 0..5"]
-  expect log.pulls == 2
+  expect gives(edit log, "a0 a5").is_empty()
+  expect gives_at(edit log, 50).is_empty()
+  expect gives(edit log, "", limit: 1) == ["[a0 a5] idle 0..5"]
+  expect log.source.calls == 2
 }
 
 test "times that wait count as one, the greatest" {
-  var log = follow(Sessions(10))
-  log.key_stalls.plan = [false, true, true]
-  expect log.gives("a0 a5 a7 .").is_empty()
-  expect log.at(12).is_empty()
-  expect log.gives("").is_empty()
-  expect log.at(14).is_empty() and log.at(13).is_empty()
-  expect log.gives("", limit: 1) == ["[a0 a5 a7] source_ended 0..14"]
+  var log = read_live_log(Sessions(10))
+  log.key_of.stalls.plan = [false, true, true]
+  expect gives(edit log, "a0 a5 a7 .").is_empty()
+  expect gives_at(edit log, 12).is_empty()
+  expect gives(edit log, "").is_empty()
+  expect gives_at(edit log, 14).is_empty() and gives_at(edit log, 13).is_empty()
+  expect gives(edit log, "", limit: 1) == ["[a0 a5 a7] source_ended 0..14"]
 }
 
 test "times that count as one can change a session's reason and its place in the order" {
   is_key_failing = each(false, true)
-  var log = follow(Sessions(10, longest_span: 15))
-  log.key_stalls.plan = [false, false, is_key_failing]
-  expect log.gives("a0 b1 a8").is_empty()
+  var log = read_live_log(Sessions(10, longest_span: 15))
+  log.key_of.stalls.plan = [false, false, is_key_failing]
+  expect gives(edit log, "a0 b1 a8").is_empty()
   var found = List<Text>()
-  for time in [12, 16, 50] { found += log.at(time) }
-  expect found + log.gives("")
+  for time in [12, 16, 50] { found += gives_at(edit log, time) }
+  expect found + gives(edit log, "")
     == if is_key_failing {
       ["[a0 a8] idle 0..8", "[b1] idle 1..1"]
     } else {
@@ -164,54 +121,44 @@ test "times that count as one can change a session's reason and its place in the
 }
 
 test "while a time waits, the sessions that have closed are given, and the others stay open" {
-  var log = follow(Sessions(10, most_items: 2))
-  log.key_stalls.plan = [false, false, false, true]
-  expect log.gives("b0 c7 a8 a15").is_empty()
-  expect log.at(50) == ["[b0] idle 0..0"]
-  expect log.gives("", limit: 2) == ["[a8 a15] full 8..15", "[c7] idle 7..7"]
-  expect log.pulls == 4
+  var log = read_live_log(Sessions(10, most_items: 2))
+  log.key_of.stalls.plan = [false, false, false, true]
+  expect gives(edit log, "b0 c7 a8 a15").is_empty()
+  expect gives_at(edit log, 50) == ["[b0] idle 0..0"]
+  expect gives(edit log, "", limit: 2) == ["[a8 a15] full 8..15", "[c7] idle 7..7"]
+  expect log.source.calls == 4
 }
 
 test "an item whose time failed closes its sessions before the time that waited for it does" {
-  var log = follow(Sessions(10, most_items: 2))
-  log.time_stalls.plan = [false, false, false, true]
-  expect log.gives("b0 c7 a8 a15").is_empty()
-  expect log.at(50).is_empty()
-  expect log.gives("", limit: 3) == ["[b0] idle 0..0", "[a8 a15] full 8..15", "[c7] idle 7..7"]
-  expect log.pulls == 4
+  var log = read_live_log(Sessions(10, most_items: 2))
+  log.time_of.stalls.plan = [false, false, false, true]
+  expect gives(edit log, "b0 c7 a8 a15").is_empty()
+  expect gives_at(edit log, 50).is_empty()
+  expect gives(edit log, "", limit: 3)
+    == ["[b0] idle 0..0", "[a8 a15] full 8..15", "[c7] idle 7..7"]
+  expect log.source.calls == 4
 }
 
 test "an item that closes a session is placed before that session is given" {
-  var log = follow(Sessions(10))
-  expect log.gives("b0 a8 a14", limit: 1) == ["[b0] idle 0..0"]
-  expect log.at(50) == ["[a8 a14] idle 8..14"]
+  var log = read_live_log(Sessions(10))
+  expect gives(edit log, "b0 a8 a14", limit: 1) == ["[b0] idle 0..0"]
+  expect gives_at(edit log, 50) == ["[a8 a14] idle 8..14"]
 }
 
-// Like `gives`, but only times from 0 to 1000 are believed, as README.md advises.
-fn Follower.gives_warily(edit self, log: Str) -> List<Text> {
-  for word in log.words() { @lines.push_back(word) }
-  lazy
-    .collect(() => {
-      @sessions.next(
-        () => pull(edit @lines, edit @pulls),
-        item => key_of(item),
-        item => believed(time_of(item), 0, 1000),
-      ) catch Stalled {
-        none
-      }
-    })
-    .map(describe)
-}
+// Only times from 0 to 1000 are believed.
+fn wary_time_of(item: Text) -> Int { believed(time_of(item), 0, 1000) }
 
 test "a first item whose time isn't believed happens at the earliest time that would be" {
-  var log = follow(Sessions(10))
-  expect log.gives_warily("a1800000000000 a100 a105") == ["[a1800000000000] idle 0..0"]
-  expect log.at(116) == ["[a100 a105] idle 100..105"]
+  var log = read_live_log(Sessions(10))
+  log.time_of.function = wary_time_of
+  expect gives(edit log, "a1800000000000 a100 a105") == ["[a1800000000000] idle 0..0"]
+  expect gives_at(edit log, 116) == ["[a100 a105] idle 100..105"]
 }
 
 test "a later item whose time isn't believed happens at the clock" {
-  var log = follow(Sessions(10))
-  expect log.gives_warily("a0 b1800000000000 a5 a500")
+  var log = read_live_log(Sessions(10))
+  log.time_of.function = wary_time_of
+  expect gives(edit log, "a0 b1800000000000 a5 a500")
     == ["[a0 a5] idle 0..5", "[b1800000000000] idle 0..0"]
-  expect log.at(511) == ["[a500] idle 500..500"]
+  expect gives_at(edit log, 511) == ["[a500] idle 500..500"]
 }
