@@ -6,7 +6,7 @@ import ./laws/group_keys
 import ./laws/sessions
 import ./laws/session_failures
 import ./laws/session_items
-import ./laws/session_times
+import ./laws/session_requests
 import ./laws/split
 import ./laws/scan
 import ./laws/zip

@@ -1,7 +1,8 @@
 // A failure of the key or time function never changes which items share a session, or its start or
 // end.
 import ../lazy { Session, SessionLimits, Visit, Visits }
-import ./session_times { Followed, Given, merged, replay }
+import ./session_replay { Given, all_sessions, merged, replay }
+import ./sessions { Collected, collect_all }
 import ./tape { Item, Stalls }
 
 // A session, without its reason or its place in the order.
@@ -17,18 +18,13 @@ pub fn failures_change_no_session(
   key_stalls: Stalls,
   time_stalls: Stalls,
   outline: Outline,
-) -> Followed {
-  claim if result.is_finished {
-    outline.count_given(result.sessions)
-      == outline.count_in(replay(items, limits, result.times, result.reads).closed)
-  }
+) -> Collected {
+  claim outline.count_given(result.sessions)
+    == outline.count_in(all_sessions(items, limits, result.times))
 
-  run = session_times.follow(items, limits, requests, source_stalls, key_stalls, time_stalls)
-  proof if run.is_finished {
-    same_count(run.sessions, replay(items, limits, merged(run.times), run.reads).closed, outline)
-    merging_keeps_outlines(items, limits, run.times, run.reads, outline)
-  }
-
+  run = collect_all(items, limits, requests, source_stalls, key_stalls, time_stalls)
+  proof same_count(run.sessions, all_sessions(items, limits, merged(run.times)), outline)
+  proof merging_keeps_outlines(items, limits, run.times, 2 * items.size + 1, outline)
   run
 }
 

@@ -1,29 +1,11 @@
 // Whatever the rules for closing are, no item may be lost, repeated, misfiled or put out of order.
 import ../lazy { Session, SessionLimits, Visit, Visits }
-import ./session_times { Followed, Given, merged, replay }
-import ./sessions { after, all_sessions }
+import ./session_replay { Given, all_sessions, merged, replay }
+import ./sessions { Collected, collect_all }
 import ./tape { Item, Stalls }
 
 // Joining a key's sessions, in the order in which they're given, gives just that key's items.
 pub fn keeps_every_item(
-  items: List<Item>,
-  limits: SessionLimits,
-  source_stalls: Stalls,
-  key_stalls: Stalls,
-  time_stalls: Stalls,
-  key: Int,
-) -> List<Session<Int, Item>> {
-  claim result.flat_map(session => own(session.key, session.items, key))
-    == items.filter(item => item.tag == key)
-
-  found = sessions.collect_all(items, limits, source_stalls, key_stalls, time_stalls)
-  proof keeps_items_so_far(items, limits, items.size + 1, key)
-  proof same_items(found, all_sessions(items, limits), key)
-  found
-}
-
-// So it does if the time is given along the way, once the adaptor has ended.
-pub fn keeps_every_item_with_times(
   items: List<Item>,
   limits: SessionLimits,
   requests: [Int?],
@@ -31,18 +13,13 @@ pub fn keeps_every_item_with_times(
   key_stalls: Stalls,
   time_stalls: Stalls,
   key: Int,
-) -> Followed {
-  claim if result.is_finished {
-    result.sessions.flat_map(session => own(session.key, session.items, key))
-      == items.filter(item => item.tag == key)
-  }
+) -> Collected {
+  claim result.sessions.flat_map(session => own(session.key, session.items, key))
+    == items.filter(item => item.tag == key)
 
-  run = session_times.follow(items, limits, requests, source_stalls, key_stalls, time_stalls)
-  proof if run.is_finished {
-    replay_keeps_items(items, limits, merged(run.times), run.reads, key)
-    same_items(run.sessions, replay(items, limits, merged(run.times), run.reads).closed, key)
-  }
-
+  run = collect_all(items, limits, requests, source_stalls, key_stalls, time_stalls)
+  proof replay_keeps_items(items, limits, merged(run.times), 2 * items.size + 1, key)
+  proof same_items(run.sessions, all_sessions(items, limits, merged(run.times)), key)
   run
 }
 
@@ -67,29 +44,6 @@ spec fn has_distinct_keys(visits: [Visit<Int, Item>]) -> Bool {
 proof fn same_items(found: [Session<Int, Item>], visits: [Visit<Int, Item>], key: Int) {
   require found.size == visits.size, every at, session in found { visits[at].describes(session) }
   claim found.flat_map(session => own(session.key, session.items, key)) == items_of(visits, key)
-}
-
-proof fn keeps_items_so_far(items: [Item], limits: SessionLimits, count: Int, key: Int) {
-  spec state = after(items, limits, count)
-
-  require 0 <= count <= items.size + 1
-
-  claim has_distinct_keys(state.open)
-  claim held(state, key) == items[..min(count, items.size)].filter(item => item.tag == key)
-  claim if count > items.size { state.open.size == 0 }
-
-  decreases count
-
-  if count == 0 { return }
-  keeps_items_so_far(items, limits, count - 1, key)
-  before = after(items, limits, count - 1)
-  if count > items.size {
-    closing_keeps_items(before, limits, true, key)
-  } else {
-    item = items[count - 1]
-    time_keeps_items(before, limits, item.value, key)
-    joining_adds_item(before.after_time(limits, item.value), limits, item, key)
-  }
 }
 
 proof fn replay_keeps_items(

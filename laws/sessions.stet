@@ -1,157 +1,148 @@
-// Here an item's tag is its key, and its value is its time.
-import ../lazy { Length, Session, SessionLimits, Sessions, TimeSpan, Visit, Visits }
+// Start here for Sessions' laws. In all of them, an item's tag is its key and its value is its
+// time.
+//
+// What the sessions should be, which is called the list version:
+// - session_steps.stet takes README.md's four steps on plain lists.
+// - session_replay.stet takes them for a whole source, with any times that were given.
+//
+// That the code gives those sessions, from the top down:
+// - This file has the laws of a whole run. One that never gives the time is just a special case.
+// - session_requests.stet has those of one request: what it gives, pulls and holds, and its
+//   failures.
+// - session_table.stet has the lemmas for the claims in adaptors/session_table.stet.
+//
+// The harm that can't happen, even if the steps were wrong:
+// - session_items.stet shows that no item is lost, repeated, misfiled or put out of order.
+// - session_failures.stet shows that a failure changes no session's items, start or end.
+import ../lazy { Session, SessionLimits, Sessions }
+import ./session_replay { Given, all_sessions, merged }
+import ./session_requests { Asked, Follower }
 import ./tape { Item, Stalled, Stalls, Tape }
 
-// The list version's state after `count` of the source's answers. Its end is the last of them.
-pub spec fn after(items: [Item], limits: SessionLimits, count: Int) -> Visits<Int, Item> {
-  if count <= 0 { return Visits {} }
-  before = after(items, limits, count - 1)
-  if count > items.size { return before.after_closing(limits, true) }
-  item = items[count - 1]
-  before.after_time(limits, item.value).after_item(limits, item.tag, item)
-}
+// The sessions that a follower has been given. `is_finished` says that `next` returned none.
+pub data Run { follower: Follower, sessions: List<Session<Int, Item>>, is_finished: Bool }
 
-pub spec fn all_sessions(items: [Item], limits: SessionLimits) -> List<Visit<Int, Item>> {
-  after(items, limits, items.size + 1).closed
-}
+// Each request gives a time, or is an ordinary one if it's none. However they're mixed, a new
+// adaptor gives the list version's sessions in order, and all of them by the time that it ends.
+pub fn make_requests(
+  items: List<Item>,
+  limits: SessionLimits,
+  requests: [Int?],
+  source_stalls: Stalls,
+  key_stalls: Stalls,
+  time_stalls: Stalls,
+) -> Run {
+  claim result.sessions.size <= result.follower.expected().closed.size
+  claim every at, session in result.sessions {
+    result.follower.expected().closed[at].describes(session)
+  }
 
-// What's true between requests, and between the pulls of one. It holds the sessions that haven't
-// been given, at most one item more, and nothing else.
-spec fn is_between(sessions: Sessions<Int, Item>, tape: Tape) -> Bool {
-  limits = sessions.table.limits
-  done = after(tape.items, limits, tape.used(sessions.intake) + tape.ends)
-  tape.feeds(sessions.intake)
-    and sessions.holds_nothing_else()
-    and sessions.delayed_time is none
-    and sessions.table.follows_model()
-    and sessions.table.item_count == tape.used(sessions.intake)
-    and (if sessions.is_timed {
-      sessions.intake.waiting is some(item)
-        and identical(sessions.table.model, done.after_time(limits, item.value))
-    } else {
-      identical(sessions.table.model, done)
-    })
-    // Every session that had closed before the last pull has been given.
-    and after(tape.items, limits, tape.at + tape.ends - 1).closed.size <= sessions.table.given()
-}
+  claim if result.is_finished {
+    result.follower.reads() == 2 * items.size + 1
+      and result.sessions.size == result.follower.expected().closed.size
+  }
 
-pub fn request(
-  edit sessions: Sessions<Int, Item>,
-  edit tape: Tape,
-  edit key_stalls: Stalls,
-  edit time_stalls: Stalls,
-) -> Session<Int, Item>? fails Stalled {
-  spec items = old tape.items
-  spec limits = old sessions.table.limits
-  spec given = old sessions.table.given()
-
-  proved require is_between(sessions, tape)
   claim terminates
-  claim is_between(sessions, tape) and tape.follows(old tape) and sessions.table.limits == limits
-  claim key_stalls.plan.size <= old key_stalls.plan.size
-  claim time_stalls.plan.size <= old time_stalls.plan.size
 
-  // A failure always reaches the caller, and none is made up.
-  claim fails == (Stalls.pass failed _)
+  // The follower can carry on from here, and has noted no time that wasn't given.
+  claim result.follower.is_between() and result.follower.times.size <= requests.size
+  claim result.follower.tape.items == items and result.follower.sessions.table.limits == limits
+  claim result.sessions.size == result.follower.sessions.table.given()
 
-  // A failure is the source's, the key's or the time's, and loses nothing.
-  claim if fails {
-    tape.stalls.plan.size + key_stalls.plan.size + time_stalls.plan.size
-        < old (tape.stalls.plan.size + key_stalls.plan.size + time_stalls.plan.size)
-      and sessions.table.given() == given
+  var found = List<Session<Int, Item>>(), is_finished = false
+  var follower = Follower {
+    sessions: Sessions(limits.idle_gap, limits.longest_span, limits.most_items),
+    tape: Tape { items, stalls: source_stalls },
+    key_of: Asked { stalls: key_stalls },
+    time_of: Asked { stalls: time_stalls },
   }
 
-  claim if succeeds and result is none {
-    given == all_sessions(items, limits).size and sessions.table.given() == given
+  for made, request in requests {
+    invariant follower.is_between() and follower.times.size <= made
+    invariant follower.tape.items == items and follower.sessions.table.limits == limits
+    invariant found.size == follower.sessions.table.given()
+    invariant every at, session in found { follower.expected().closed[at].describes(session) }
+    invariant if is_finished {
+      follower.tape.ends == 1 and found.size == follower.expected().closed.size
+    }
+
+    if request is some(time) {
+      session = follower.give_time(time) else continue
+      found.push(session)
+    } else {
+      answer = follower.request() catch Stalled { continue }
+      if answer is some(session) { found.push(session) } else { is_finished = true }
+    }
   }
 
-  claim if succeeds and result is some(session) {
-    0 <= given < all_sessions(items, limits).size
-      and all_sessions(items, limits)[given].describes(session)
-      and sessions.table.given() == given + 1
-  }
-
-  // The session that's asked for hadn't closed before the source's latest answer.
-  claim after(items, limits, tape.at + tape.ends - 1).closed.size <= given
-
-  // This counts down to show that the adaptor's loop ends.
-  var most_left = tape.items.size
-  session = sessions.next(
-    () => {
-      invariant is_between(sessions, tape) and sessions.table.given() == given
-      invariant sessions.table.limits == limits and tape.items == items
-      invariant most_left >= items.size - tape.used(sessions.intake)
-      invariant key_stalls.plan.size <= old key_stalls.plan.size
-        and time_stalls.plan.size <= old time_stalls.plan.size
-
-      tape.step()
-    },
-    item => {
-      key_stalls.pass()
-      most_left -= 1
-      item.tag
-    },
-    item => {
-      time_stalls.pass()
-      item.value
-    },
-  )
-
-  proof closed_so_far(sessions, tape)
-  session
+  Run { follower, sessions: found, is_finished }
 }
 
-proof fn closed_so_far(sessions: Sessions<Int, Item>, tape: Tape) {
-  require is_between(sessions, tape)
-  claim sessions.table.model.closed.is_prefix_of(all_sessions(tape.items, sessions.table.limits))
+pub data Collected { sessions: List<Session<Int, Item>>, times: List<Given> }
 
-  // The list version only ever adds to its closed sessions.
-  stays_closed(tape.items, sessions.table.limits, tape.used(sessions.intake) + tape.ends)
-  if sessions.is_timed { stays_closed(tape.items, sessions.table.limits, tape.at) }
-}
-
-proof fn stays_closed(items: [Item], limits: SessionLimits, count: Int) {
-  require 0 <= count <= items.size + 1
-  claim after(items, limits, count).closed.is_prefix_of(all_sessions(items, limits))
-  decreases items.size + 1 - count
-
-  if count <= items.size { stays_closed(items, limits, count + 1) }
-}
-
-// Collecting the sessions, and asking again after each failure, gives the list version.
+// After any requests, or none, collecting the rest always finishes, if it's tried again after each
+// failure. In all, that gives exactly the list version.
 pub fn collect_all(
   items: List<Item>,
   limits: SessionLimits,
+  requests: [Int?],
   source_stalls: Stalls,
-  take key_stalls: Stalls,
-  take time_stalls: Stalls,
-) -> List<Session<Int, Item>> {
-  spec expected = all_sessions(items, limits)
+  key_stalls: Stalls,
+  time_stalls: Stalls,
+) -> Collected {
+  claim result.sessions.size == all_sessions(items, limits, merged(result.times)).size
+  claim every at, session in result.sessions {
+    all_sessions(items, limits, merged(result.times))[at].describes(session)
+  }
 
-  claim result.size == expected.size
-  claim every at, session in result { expected[at].describes(session) }
+  claim result.times.size <= requests.size
   claim terminates
 
-  var tape = Tape { items, stalls: source_stalls }, found = List<Session<Int, Item>>()
-  var sessions = Sessions<Int, Item>(limits.idle_gap, limits.longest_span, limits.most_items)
-  loop {
-    decreases tape.stalls.plan.size + key_stalls.plan.size + time_stalls.plan.size
-    invariant found.size == sessions.table.given() <= expected.size
+  run = make_requests(items, limits, requests, source_stalls, key_stalls, time_stalls)
+  if run.is_finished {
+    return Collected { sessions: run.sessions, times: run.follower.times }
+  }
 
-    spec stalls_left = tape.stalls.plan.size + key_stalls.plan.size + time_stalls.plan.size
+  var follower = take run.follower, found = take run.sessions
+  collect_rest(edit follower, edit found)
+  Collected { sessions: found, times: follower.times }
+}
+
+fn collect_rest(edit follower: Follower, edit found: List<Session<Int, Item>>) {
+  spec start = old follower
+  spec expected = start.all_expected()
+
+  proved require follower.is_between() and found.size == follower.sessions.table.given()
+  proved require every at, session in found { follower.expected().closed[at].describes(session) }
+
+  claim found.size == expected.size and follower.times == start.times
+  claim every at, session in found { expected[at].describes(session) }
+  claim terminates
+
+  proof follower.closed_so_far()
+  loop {
+    decreases follower.stalls_left()
+    invariant follower.is_between() and follower.times == start.times
+    invariant follower.tape.items == start.tape.items
+    invariant follower.sessions.table.limits == start.sessions.table.limits
+    invariant found.size == follower.sessions.table.given() <= expected.size
+    invariant every at, session in found { expected[at].describes(session) }
+
+    spec stalls_left = follower.stalls_left()
 
     // This counts down to show that collect_into's loop ends.
     spec var most_left = expected.size
     lazy.collect_into(edit found, () => {
-      invariant tape.stalls.plan.size + key_stalls.plan.size + time_stalls.plan.size <= stalls_left
+      invariant follower.stalls_left() <= stalls_left
 
-      session = try request(edit sessions, edit tape, edit key_stalls, edit time_stalls)
+      session = try follower.request()
+      proof follower.closed_so_far()
       spec most_left -= 1
       session
     }) catch Stalled {
       continue
     }
 
-    return found
+    return
   }
 }

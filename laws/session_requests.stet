@@ -1,48 +1,7 @@
-// Sessions, when the time may be given between any two requests. As in sessions.stet, an item's tag
-// is its key, and its value is its time.
-import ../lazy { Session, SessionLimits, Sessions, Visits }
+// What one request of Sessions does, whether it's an ordinary one or gives the time.
+import ../lazy { Session, SessionLimits, Sessions, Visit, Visits }
+import ./session_replay { Given, all_sessions, merged, replay, stays_closed }
 import ./tape { Item, Stalled, Stalls, Tape }
-
-// A time, and how many reads count before it. The reads are each item's time and then its key, and
-// at last the source's end. Both of an item's count once it has been pulled, whatever the functions
-// have answered. `is_delayed` says that the latest call of either one had failed.
-pub data Given { time: Int, reads: Int, is_delayed: Bool }
-
-// The times as they count: those that one item delayed count as one, the greatest.
-pub spec fn merged(times: [Given]) -> List<Given> {
-  last = times.last() else return []
-  before = merged(times[..times.size - 1])
-  if last.is_delayed and before.last() is some(previous) and previous.reads == last.reads {
-    return before[..before.size - 1] + [Given { ..last, time: max(previous.time, last.time) }]
-  }
-
-  before + [last]
-}
-
-// The list version's state after `reads` reads, with the times in their places among them. It knows
-// nothing of failures.
-pub spec fn replay(
-  items: [Item],
-  limits: SessionLimits,
-  times: [Given],
-  reads: Int,
-) -> Visits<Int, Item> {
-  claim result.has_none_due(limits)
-  claim if reads > 2 * items.size { result.open.size == 0 }
-  decreases times.size + max(reads, 0)
-
-  if times.last() is some(last) and last.reads >= reads {
-    earlier = replay(items, limits, times[..times.size - 1], reads)
-    return if last.reads == reads { earlier.after_time(limits, last.time) } else { earlier }
-  }
-
-  if reads <= 0 { return Visits {} }
-  before = replay(items, limits, times, reads - 1)
-  if reads > 2 * items.size { return before.after_closing(limits, true) }
-  item = items[(reads - 1) / 2]
-  if reads % 2 == 1 { return before.after_time(limits, item.value) }
-  before.after_item(limits, item.tag, item)
-}
 
 // A function that fails as planned, and counts its answers. `has_failed` is about its latest call.
 pub data Asked { stalls: Stalls, answers: Size = 0, has_failed: Bool = false }
@@ -75,6 +34,22 @@ pub spec fn Follower.expected(self) -> Visits<Int, Item> {
   replay(@tape.items, @sessions.table.limits, merged(@times), @reads())
 }
 
+// Every session that will have been given by the end, if no more times are.
+pub spec fn Follower.all_expected(self) -> List<Visit<Int, Item>> {
+  all_sessions(@tape.items, @sessions.table.limits, merged(@times))
+}
+
+// How many sessions had closed before the source's latest answer.
+spec fn Follower.closed_before_last_pull(self) -> Int {
+  reads = 2 * (@tape.at + @tape.ends - 1)
+  replay(@tape.items, @sessions.table.limits, merged(@times), reads).closed.size
+}
+
+// No more than this many calls can still fail.
+pub spec fn Follower.stalls_left(self) -> Int {
+  @tape.stalls.plan.size + @key_of.stalls.plan.size + @time_of.stalls.plan.size
+}
+
 spec fn has_none_after(times: [Given], reads: Int) -> Bool {
   times.last() is not some(last) or last.reads <= reads
 }
@@ -104,6 +79,7 @@ pub spec fn Follower.is_between(self) -> Bool {
     and delays_at_most_one(merged(@times), 2 * @key_of.answers + @tape.ends, @pulled_reads())
     and @sessions.delayed_time == delayed_time(merged(@times), @reads())
     and identical(@sessions.table.model, @expected())
+    and @closed_before_last_pull() <= @sessions.table.given()
 }
 
 // The follower is a later state of `before`, and no session that had closed by then has changed.
@@ -166,6 +142,11 @@ pub fn Follower.request(edit self) -> Session<Int, Item>? fails Stalled {
   claim fails == (Stalls.pass failed _)
   claim if fails { @sessions.table.given() == given }
 
+  // A failure uses up one of those that were planned, so asking again gets past them all.
+  claim @key_of.stalls.plan.size <= start.key_of.stalls.plan.size
+  claim @time_of.stalls.plan.size <= start.time_of.stalls.plan.size
+  claim if fails { @stalls_left() < start.stalls_left() }
+
   // Every item that has been pulled is in a session, unless the latest call of a function failed.
   claim @sessions.table.item_count == @tape.at - Int(@is_stuck())
 
@@ -181,6 +162,9 @@ pub fn Follower.request(edit self) -> Session<Int, Item>? fails Stalled {
   // A session that's waiting is given without asking the source or either function.
   claim if given < start.expected().closed.size { Stalls.pass never called }
 
+  // It stops pulling once a session closes: the one that's asked for hadn't before the last pull.
+  claim @closed_before_last_pull() <= given
+
   // This counts down to show that the adaptor's loop ends.
   var most_left = @tape.items.size
   @sessions.next(
@@ -190,6 +174,8 @@ pub fn Follower.request(edit self) -> Session<Int, Item>? fails Stalled {
       invariant @sessions.table.limits == start.sessions.table.limits
       invariant @sessions.table.model.closed.size >= start.sessions.table.model.closed.size
       invariant most_left >= @tape.items.size - @tape.used(@sessions.intake)
+      invariant @key_of.stalls.plan.size <= start.key_of.stalls.plan.size
+        and @time_of.stalls.plan.size <= start.time_of.stalls.plan.size
 
       @tape.step()
     },
@@ -225,78 +211,15 @@ proof fn reads_item(items: [Item], limits: SessionLimits, times: [Given], at: In
   }
 }
 
-// The list version only ever adds to its closed sessions.
-proof fn stays_closed(items: [Item], limits: SessionLimits, times: [Given], from: Int, to: Int) {
-  require 0 <= from <= to
-  claim replay(items, limits, times, from).closed
-    .is_prefix_of(replay(items, limits, times, to).closed)
-  decreases times.size + to - from
+pub proof fn Follower.closed_so_far(self) {
+  require @is_between()
+  claim @expected().closed.is_prefix_of(@all_expected())
 
-  if from == to { return }
-  if times.last() is some(last) and last.reads >= to {
-    stays_closed(items, limits, times[..times.size - 1], from, to)
-  } else {
-    stays_closed(items, limits, times, from, to - 1)
-  }
-}
-
-// `is_finished` says that an ordinary request returned none.
-pub data Followed {
-  sessions: List<Session<Int, Item>>,
-  times: List<Given>,
-  reads: Int,
-  is_finished: Bool,
-}
-
-// Each request gives a time, or is an ordinary one if it's none. However they're mixed, a new
-// adaptor gives the list version's sessions in order, and all of them by the time that it ends.
-pub fn follow(
-  items: List<Item>,
-  limits: SessionLimits,
-  requests: [Int?],
-  source_stalls: Stalls,
-  key_stalls: Stalls,
-  time_stalls: Stalls,
-) -> Followed {
-  claim result.sessions.size
-    <= replay(items, limits, merged(result.times), result.reads).closed.size
-  claim every at, session in result.sessions {
-    replay(items, limits, merged(result.times), result.reads).closed[at].describes(session)
-  }
-
-  claim if result.is_finished {
-    result.reads == 2 * items.size + 1
-      and result.sessions.size
-        == replay(items, limits, merged(result.times), result.reads).closed.size
-  }
-
-  claim terminates
-
-  var found = List<Session<Int, Item>>(), is_finished = false
-  var follower = Follower {
-    sessions: Sessions(limits.idle_gap, limits.longest_span, limits.most_items),
-    tape: Tape { items, stalls: source_stalls },
-    key_of: Asked { stalls: key_stalls },
-    time_of: Asked { stalls: time_stalls },
-  }
-
-  for request in requests {
-    invariant follower.is_between()
-    invariant follower.tape.items == items and follower.sessions.table.limits == limits
-    invariant found.size == follower.sessions.table.given()
-    invariant every at, session in found { follower.expected().closed[at].describes(session) }
-    invariant if is_finished {
-      follower.tape.ends == 1 and found.size == follower.expected().closed.size
-    }
-
-    if request is some(time) {
-      session = follower.give_time(time) else continue
-      found.push(session)
-    } else {
-      answer = follower.request() catch Stalled { continue }
-      if answer is some(session) { found.push(session) } else { is_finished = true }
-    }
-  }
-
-  Followed { sessions: found, times: follower.times, reads: follower.reads(), is_finished }
+  stays_closed(
+    @tape.items,
+    @sessions.table.limits,
+    merged(@times),
+    @reads(),
+    2 * @tape.items.size + 1,
+  )
 }
