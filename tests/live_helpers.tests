@@ -1,6 +1,6 @@
 // The rig for README.md's live loop.
 import lazy { Session, Sessions }
-import ../demo/live_log { Line, NoLineYet }
+import ../demo/live_log { Feed, Line, LiveLog, NoLineYet }
 
 pub type Visit = Session<Text, Line>
 
@@ -8,7 +8,13 @@ pub const gap = 1800
 pub const margin = 60
 pub const day = 24 * 3600
 
+// With few visitors and short pauses, generated visits overlap and tie.
+pub type Visitor = Int where 0 <= it <= 2
+pub type Pause = Int where 0 <= it <= 4
+
 pub fn line_at(visitor: Str, second: Int) -> Line { Line { visitor, second, arrives: second } }
+
+pub fn feed_of(lines: [Line]) -> Feed { Feed { log: LiveLog { lines: Deque.of(lines) } } }
 
 // What a program keeps from one run of the loop to the next.
 pub data Site { sessions: Sessions<Text, Line>, log_began: Int, margin: Int, allowed_delay: Int }

@@ -64,6 +64,17 @@ pub fn read_log(lines: Str, take sessions: Sessions<Text, Text>) -> WordReader {
   }
 }
 
+// Describes each session, with how many answers the source had given by then. Its end is one.
+pub fn sessions_of(lines: Str, take sessions: Sessions<Text, Text>) -> List<Text> {
+  var log = read_log(lines, sessions)
+  lazy.collect(() => {
+    session = try log.next()
+    "{describe(session)} after {log.source.answers()}"
+  }) catch _ {
+    panic("nothing was planned to fail")
+  }
+}
+
 // This log starts empty, and `gives` adds to it.
 pub fn read_live_log(take sessions: Sessions<Text, Text>) -> WordReader {
   var reader = read_log("", sessions)

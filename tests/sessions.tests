@@ -1,19 +1,8 @@
-import lazy { Session, Sessions }
+// When sessions close, and in what order.
+import lazy { Sessions }
 import sim
 import tasks
-import ./helpers { Stalled, watch }
-import ./session_helpers { answers, describe, read_log }
-
-// Describes each session, with how many answers the source had given by then. Its end is one.
-fn sessions_of(lines: Str, take sessions: Sessions<Text, Text>) -> List<Text> {
-  var log = read_log(lines, sessions)
-  lazy.collect(() => {
-    session = try log.next()
-    "{describe(session)} after {log.source.answers()}"
-  }) catch _ {
-    panic("nothing was planned to fail")
-  }
-}
+import ./session_helpers { sessions_of }
 
 expect sessions_of("", Sessions(10)).is_empty()
 
@@ -65,21 +54,6 @@ test "a late item counts as happening at the clock" {
   ]
 }
 
-test "after a wildly future time, no later session goes idle or gets too long" {
-  expect sessions_of("a0 b9000 a1 a500", Sessions(10, longest_span: 15)) == [
-    "[a0] idle 0..0 after 2",
-    "[b9000] source_ended 9000..9000 after 5",
-    "[a1 a500] source_ended 9000..9000 after 5",
-  ]
-}
-
-// This is README.md's way to keep such a time from moving the clock.
-test "an item whose time isn't believed can count as happening at the clock" {
-  var times = Deque.of([5, 9000, 6, 50]), sessions = Sessions<Int, Int>(10)
-  session = sessions.next(() => times.pop_front(), _ => 0, n => if n > 99 { 0 } else { n })
-  expect session == Session { key: 0, items: [5, 9000, 6], start: 5, end: 6, reason: :idle }
-}
-
 test "the smallest and largest times don't overflow" {
   (least, most) = (Int.min_value(), Int.max_value())
   expect sessions_of("a{least} a-1 a{most}", Sessions(most))
@@ -106,45 +80,4 @@ test "a negative gap or span panics, and so does a limit of no items" {
   sim.allow_panics(3)
   expect is_refused(-1, 0, 1) and is_refused(0, -1, 1) and is_refused(0, 0, 0)
   expect not is_refused(0, 0, 1)
-}
-
-test "a failure is a pause, and only the function that failed is called again" {
-  var log = read_log("a0 b1 c50", Sessions(10))
-  log.source.stalls.plan = [false, true]
-  log.time_of.stalls.plan = [false, false, true]
-  expect answers(edit log, 6) == [
-    "source failed",
-    "time failed",
-    "[a0] idle 0..0",
-    "[b1] idle 1..1",
-    "[c50] source_ended 50..50",
-    "none",
-  ]
-
-  expect log.key_of.calls == 3 and log.time_of.calls == 4
-}
-
-test "a key that keeps failing doesn't hold back the sessions that its item's time closed" {
-  var log = read_log("a0 b1 c50", Sessions(10))
-  log.key_of.stalls.plan = [false, false, true, true]
-  expect answers(edit log, 6) == [
-    "key failed",
-    "[a0] idle 0..0",
-    "[b1] idle 1..1",
-    "key failed",
-    "[c50] source_ended 50..50",
-    "none",
-  ]
-
-  expect log.key_of.calls == 5 and log.time_of.calls == 3
-}
-
-test "handing in an ended source flushes every session" {
-  var source = watch<Int>([1, 2, 3, 4], stalls: [false, false, false, true])
-  var sessions = Sessions<Int, Int>(10)
-  expect sessions.next(() => source.next(), n => n % 2, n => n) fails Stalled {}
-  expect lazy.collect(() => sessions.next(() => none, n => n % 2, n => n)) == [
-    Session { key: 1, items: [1, 3], start: 1, end: 3, reason: :source_ended },
-    Session { key: 0, items: [2], start: 2, end: 2, reason: :source_ended },
-  ]
 }

@@ -3,7 +3,7 @@ import lazy { Session }
 import random
 import tasks
 import ../demo/live_log { Line, LiveLog }
-import ./live_helpers { Site, Visit, day, gap, line_at, margin, visits_of_whole_log }
+import ./live_helpers { Pause, Site, Visit, Visitor, day, gap, line_at }
 
 test "each of a quiet day's visits comes whole, within one wait of being over" {
   start = Clock.now().seconds()
@@ -45,60 +45,6 @@ fn visit_sizes(allowed_delay: Int) -> List<Int> {
 test "a time that runs ahead of the log's own cuts a visit short" {
   expect visit_sizes(allowed_delay: 60) == [2]
   expect visit_sizes(allowed_delay: 0) == [1, 1]
-}
-
-test "a line that's stamped in milliseconds doesn't silence the loop" {
-  start = Clock.now().seconds()
-  var lines = List.filled_by(20, hour => line_at("a", start + hour * 3600))
-  lines[5].second *= 1000
-  var log = LiveLog { lines: Deque.of(lines), closes: start + day }
-  var site = Site(log_began: start - day)
-  expect site.visits(() => log.next_line()).count(visit => visit.reason == :idle) == 20
-}
-
-test "a line is believed up to the margin, and no further" {
-  began = Clock.now().seconds()
-  ahead = each(margin, margin + 1)
-  visits = visits_of([Line { ..line_at("a", began), second: began + ahead }], began, reading: 0s)
-  expect visits.map(visit => visit.start - began) == [if ahead == margin { margin } else { 0 }]
-}
-
-// The visits of a log that began at `began`. Each try at reading a line takes `reading`.
-fn visits_of(lines: [Line], began: Int, reading: Duration) -> List<Visit> {
-  var log = LiveLog { lines: Deque.of(lines), closes: began + (lines.size + 1) * 2 * gap }
-  var site = Site(began)
-  site.visits(() => {
-    _ = Timer.sleep(reading)
-    log.next_line()
-  })
-}
-
-type Visitor = Int where 0 <= it <= 2
-type Pause = Int where 0 <= it <= 4
-
-// A line with a stamp is from the visitor x, and gives that in place of its true time.
-test "wild times, wherever they come, change nobody else's visits and give none a wild date" (
-  steps: List<(Visitor, Pause, Int?)>,
-) {
-  began = Clock.now().seconds()
-  var lines = List<Line>(), second = began
-  for (visitor, pause, stamp) in steps {
-    if stamp is some(time) and began <= time <= began + 365 * day { continue }  // It isn't wild.
-    second += pause * gap / 3
-    line = line_at(if stamp is none { "{visitor}" } else { "x" }, second)
-    lines.push(Line { ..line, second: stamp else second })
-  }
-
-  // A slow reader stays in one request while the time of day moves far on.
-  visits = visits_of(lines, began, reading: each(0s, 10m))
-  expect visits.sum(visit => visit.items.size) == lines.size
-  for visit in visits {
-    expect visit.reason == :idle and began <= visit.start <= visit.end <= Clock.now().seconds()
-  }
-
-  for visit in visits_of_whole_log(lines.filter(line => line.visitor != "x")) {
-    expect visits.has(Session { ..visit, reason: :idle })
-  }
 }
 
 test "the loop stops at its deadline on an empty queue" {

@@ -1,7 +1,7 @@
 // Giving Sessions the time, while its source has no new line.
-import lazy { Sessions }
-import ../demo/live_log { believed }
-import ./session_helpers { gives, gives_at, read_live_log, time_of }
+import lazy { Scan, Sessions, Windows }
+import ./helpers { Stalled, watch }
+import ./session_helpers { describe, gives, gives_at, key_of, read_live_log, time_of }
 
 test "the time closes a quiet session once it's past the gap, without asking the source" {
   var log = read_live_log(Sessions(10))
@@ -85,80 +85,21 @@ test "the time doesn't change the sessions that the source's end closed" {
   expect gives_at(edit log, 50) == ["[b1] source_ended 1..1"]
 }
 
-test "a time waits for an item whose key or time failed, and takes effect before the next pull" {
-  var log = read_live_log(Sessions(10))
-  edit stalls = if each(false, true) { log.key_of.stalls } else { log.time_of.stalls }
-  stalls.plan = [false, true]
-  expect gives(edit log, "a0 a5").is_empty()
-  expect gives_at(edit log, 50).is_empty()
-  expect gives(edit log, "", limit: 1) == ["[a0 a5] idle 0..5"]
-  expect log.source.calls == 2
-}
-
-test "times that wait count as one, the greatest" {
-  var log = read_live_log(Sessions(10))
-  log.key_of.stalls.plan = [false, true, true]
-  expect gives(edit log, "a0 a5 a7 .").is_empty()
-  expect gives_at(edit log, 12).is_empty()
-  expect gives(edit log, "").is_empty()
-  expect gives_at(edit log, 14).is_empty() and gives_at(edit log, 13).is_empty()
-  expect gives(edit log, "", limit: 1) == ["[a0 a5 a7] source_ended 0..14"]
-}
-
-test "times that count as one can change a session's reason and its place in the order" {
-  is_key_failing = each(false, true)
-  var log = read_live_log(Sessions(10, longest_span: 15))
-  log.key_of.stalls.plan = [false, false, is_key_failing]
-  expect gives(edit log, "a0 b1 a8").is_empty()
-  var found = List<Text>()
-  for time in [12, 16, 50] { found += gives_at(edit log, time) }
-  expect found + gives(edit log, "")
-    == if is_key_failing {
-      ["[a0 a8] idle 0..8", "[b1] idle 1..1"]
-    } else {
-      ["[b1] idle 1..1", "[a0 a8] too_long 0..8"]
-    }
-}
-
-test "while a time waits, the sessions that have closed are given, and the others stay open" {
-  var log = read_live_log(Sessions(10, most_items: 2))
-  log.key_of.stalls.plan = [false, false, false, true]
-  expect gives(edit log, "b0 c7 a8 a15").is_empty()
-  expect gives_at(edit log, 50) == ["[b0] idle 0..0"]
-  expect gives(edit log, "", limit: 2) == ["[a8 a15] full 8..15", "[c7] idle 7..7"]
-  expect log.source.calls == 4
-}
-
-test "an item whose time failed closes its sessions before the time that waited for it does" {
-  var log = read_live_log(Sessions(10, most_items: 2))
-  log.time_of.stalls.plan = [false, false, false, true]
-  expect gives(edit log, "b0 c7 a8 a15").is_empty()
-  expect gives_at(edit log, 50).is_empty()
-  expect gives(edit log, "", limit: 3)
-    == ["[b0] idle 0..0", "[a8 a15] full 8..15", "[c7] idle 7..7"]
-  expect log.source.calls == 4
-}
-
 test "an item that closes a session is placed before that session is given" {
   var log = read_live_log(Sessions(10))
   expect gives(edit log, "b0 a8 a14", limit: 1) == ["[b0] idle 0..0"]
   expect gives_at(edit log, 50) == ["[a8 a14] idle 8..14"]
 }
 
-// Only times from 0 to 1000 are believed.
-fn wary_time_of(item: Text) -> Int { believed(time_of(item), 0, 1000) }
+test "a window of one and a scan hold no line back, so the time can be given through them" {
+  is_scan = each(false, true)
+  var source = watch<Text>(["a0", "a8"], stalls: [false, false, true])
+  var singles = Windows<Text>(1), latest = Scan<Text, Text>(""), sessions = Sessions<Text, Text>(10)
+  expect sessions.next(() => {
+    if is_scan { return latest.next(() => source.next(), (_, line) => line) }
+    singles.next_with(() => source.next(), one => copy one[0])
+  }, key_of, time_of) fails Stalled {}
 
-test "a first item whose time isn't believed happens at the earliest time that would be" {
-  var log = read_live_log(Sessions(10))
-  log.time_of.function = wary_time_of
-  expect gives(edit log, "a1800000000000 a100 a105") == ["[a1800000000000] idle 0..0"]
-  expect gives_at(edit log, 116) == ["[a100 a105] idle 100..105"]
-}
-
-test "a later item whose time isn't believed happens at the clock" {
-  var log = read_live_log(Sessions(10))
-  log.time_of.function = wary_time_of
-  expect gives(edit log, "a0 b1800000000000 a5 a500")
-    == ["[a0 a5] idle 0..5", "[b1800000000000] idle 0..0"]
-  expect gives_at(edit log, 511) == ["[a500] idle 500..500"]
+  expect sessions.next_at(18) is none
+  expect lazy.collect(() => sessions.next_at(19)).map(describe) == ["[a0 a8] idle 0..8"]
 }

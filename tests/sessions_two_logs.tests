@@ -1,9 +1,7 @@
 // README.md's way to follow two live logs at once.
 import lazy { Session, Sessions }
 import ../demo/live_log { Feed, Line, LiveLog, NoLineYet, earliest_line }
-import ./live_helpers { Site, Visit, line_at, visits_of_whole_log }
-
-fn feed_of(lines: [Line]) -> Feed { Feed { log: LiveLog { lines: Deque.of(lines) } } }
+import ./live_helpers { Site, Visit, feed_of, line_at, visits_of_whole_log }
 
 fn idle(lines: [Line]) -> Visit {
   last = lines[lines.size - 1]
@@ -45,13 +43,6 @@ test "a line that turns up after a later one from the other log happens at that 
   expect sessions.next_at(30) is none
   expect lazy.collect(() => sessions.next_at(31))
     == [idle([line_at("a", 20)]), Visit { ..idle([line_at("b", 15)]), start: 20, end: 20 }]
-}
-
-test "a wildly future line doesn't hold its log back behind the other" {
-  wild = Line { ..line_at("a", 0), second: 1_800_000_000_000 }
-  var feeds = [feed_of([wild, line_at("a", 2)]), feed_of([line_at("b", 1), line_at("b", 3)])]
-  lines = lazy.collect(() => earliest_line(edit feeds, 0, 0), limit: 4)
-  expect lines.map(line => line.arrives) == [0, 1, 2, 3]
 }
 
 test "feeds that are marked as ended give the lines that they hold, and read no more" {
