@@ -13,14 +13,20 @@ pub data Session<K, T> { key: K, items: List<T>, start: Int, end: Int, reason: C
 // time so far, whether an item's or one given to `next_at`, and an item with an earlier time counts
 // as happening at the clock.
 pub type Sessions<K: Key + Copy + Owned, T> {
-  internal intake: Intake<T> = Intake {},
-
-  // The waiting item has moved the clock, and still needs its key.
-  internal is_timed: Bool = false,
-
-  // The greatest time given since the waiting item was pulled. That item counts before it.
-  internal delayed_time: Int? = none,
+  internal intake: Intake<Unplaced<T>> = Intake {},
   internal table: SessionTable<K, T>,
+}
+
+// An item that has been pulled, but isn't in a session yet. It only outlasts a request if `time_of`
+// or `key_of` fails on it.
+internal data Unplaced<T> {
+  item: T,
+
+  // Its time has moved the clock, so `time_of` mustn't be asked again.
+  is_timed: Bool = false,
+
+  // The greatest time given since it was pulled. The item counts before that time.
+  delayed_time: Int? = none,
 }
 
 // A session closes once the clock is more than `idle_gap` past its end, or more than `longest_span`
@@ -43,21 +49,23 @@ pub fn Sessions.next<K, T, E>(
   time_of: fn(T) -> Int fails E,
 ) -> Session<K, T>? fails E {
   while @table.closed.is_empty() {
-    @intake.fill(pull)
-    waiting = @intake.waiting else {
+    @intake.fill(() => Unplaced { item: try pull() })
+    edit waiting = @intake.waiting else {
       @table.close_due(has_ended: true)
       break
     }
 
-    if not @is_timed {
-      @table.move_clock(time_of(waiting))
-      @is_timed = true
+    if not waiting.is_timed {
+      @table.move_clock(time_of(waiting.item))
+      waiting.is_timed = true
     }
 
-    (item, key) = try @intake.next(pull, key_of)
-    @is_timed = false
-    @table.add(key, item)
-    if @delayed_time.take() is some(time) { @table.move_clock(time) }
+    // The item only leaves the intake once both functions have answered, so a failure can't lose
+    // it.
+    key = key_of(waiting.item)
+    placed = @intake.waiting.take() else panic("the item is still waiting")
+    @table.add(key, take placed.item)
+    if placed.delayed_time is some(time) { @table.move_clock(time) }
   }
 
   @table.take_closed()
@@ -70,10 +78,10 @@ pub fn Sessions.next<K, T, E>(
 // If `key_of` or `time_of` has failed on an item, the time waits until `next` has placed that item.
 // Times that wait count as one, the greatest.
 pub fn Sessions.next_at(edit self, time: Int) -> Session<K, T>? {
-  if @intake.waiting is none {
-    @table.move_clock(time)
+  if edit @intake.waiting is some(waiting) {
+    waiting.delayed_time = max(waiting.delayed_time else time, time)
   } else {
-    @delayed_time = max(@delayed_time else time, time)
+    @table.move_clock(time)
   }
 
   @table.take_closed()

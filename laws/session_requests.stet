@@ -1,5 +1,5 @@
 // What one request of Sessions does, whether it's an ordinary one or gives the time.
-import ../lazy { Session, SessionLimits, Sessions, Visit, Visits }
+import ../lazy { Intake, Session, SessionLimits, Sessions, Visit, Visits }
 import ./session_replay { Given, all_sessions, merged, replay, stays_closed }
 import ./tape { Item, Stalled, Stalls, Tape }
 
@@ -29,6 +29,11 @@ pub fn Follower.reads(self) -> Int { @time_of.answers + @key_of.answers + @tape.
 fn Follower.pulled_reads(self) -> Int { 2 * @tape.at + @tape.ends }
 
 fn Follower.is_stuck(self) -> Bool { @time_of.has_failed or @key_of.has_failed }
+
+// The adaptor's intake, as the tape's laws see it: with just the item.
+spec fn Follower.intake(self) -> Intake<Item> {
+  Intake { waiting: @sessions.intake.waiting?.item, has_ended: @sessions.intake.has_ended }
+}
 
 pub spec fn Follower.expected(self) -> Visits<Int, Item> {
   replay(@tape.items, @sessions.table.limits, merged(@times), @reads())
@@ -67,17 +72,18 @@ spec fn delayed_time(times: [Given], reads: Int) -> Int? {
 // What's true between requests, and between the pulls of one. The adaptor holds the sessions that
 // haven't been given, at most one item and one time, and nothing else.
 pub spec fn Follower.is_between(self) -> Bool {
-  @tape.feeds(@sessions.intake)
+  waiting = @sessions.intake.waiting
+  is_timed = waiting?.is_timed == true
+  @tape.feeds(@intake())
     and @sessions.holds_nothing_else()
     and @sessions.table.follows_model()
-    and (if @sessions.is_timed { @sessions.intake.waiting is not none })
-    and @sessions.table.item_count == @key_of.answers == @tape.used(@sessions.intake)
-    and @time_of.answers == @key_of.answers + Int(@sessions.is_timed)
+    and @sessions.table.item_count == @key_of.answers == @tape.used(@intake())
+    and @time_of.answers == @key_of.answers + Int(is_timed)
     // An item that has been pulled is left unplaced only while one of its functions has failed.
-    and @key_of.has_failed == @sessions.is_timed
+    and @key_of.has_failed == is_timed
     and @time_of.has_failed == (@time_of.answers < @tape.at)
     and delays_at_most_one(merged(@times), 2 * @key_of.answers + @tape.ends, @pulled_reads())
-    and @sessions.delayed_time == delayed_time(merged(@times), @reads())
+    and waiting?.delayed_time == delayed_time(merged(@times), @reads())
     and identical(@sessions.table.model, @expected())
     and @closed_before_last_pull() <= @sessions.table.given()
 }
@@ -106,7 +112,7 @@ pub fn Follower.give_time(edit self, time: Int) -> Session<Int, Item>? {
   claim if result is some(session) { @expected().closed[given].describes(session) }
 
   // It doesn't end the adaptor, or drop an item that's waiting.
-  claim identical(@sessions.intake, old @sessions.intake)
+  claim identical(@intake(), old @intake())
 
   // A visit that's still going isn't cut short or changed, and one that's over isn't left open,
   // unless a failure delays the time.
@@ -173,7 +179,7 @@ pub fn Follower.request(edit self) -> Session<Int, Item>? fails Stalled {
       invariant @tape.follows(start.tape) and @reads() >= start.reads()
       invariant @sessions.table.limits == start.sessions.table.limits
       invariant @sessions.table.model.closed.size >= start.sessions.table.model.closed.size
-      invariant most_left >= @tape.items.size - @tape.used(@sessions.intake)
+      invariant most_left >= @tape.items.size - @tape.used(@intake())
       invariant @key_of.stalls.plan.size <= start.key_of.stalls.plan.size
         and @time_of.stalls.plan.size <= start.time_of.stalls.plan.size
 

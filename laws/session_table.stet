@@ -76,12 +76,15 @@ internal spec fn SessionTable.follows_model(self) -> Bool {
 
 // It has no state but these fields. One that's added has to keep its default, or be bounded here.
 internal spec fn Sessions.holds_nothing_else(self) -> Bool {
-  identical(self, Sessions {
-    intake: @intake,
-    is_timed: @is_timed,
-    delayed_time: @delayed_time,
-    table: @table,
-  })
+  identical(self, Sessions { intake: @intake, table: @table })
+    and identical(@intake, Intake { waiting: @intake.waiting, has_ended: @intake.has_ended })
+    and (if @intake.waiting is some(waiting) {
+      identical(waiting, Unplaced {
+        item: waiting.item,
+        is_timed: waiting.is_timed,
+        delayed_time: waiting.delayed_time,
+      })
+    })
     and identical(@table, SessionTable {
       limits: @table.limits,
       clock: @table.clock,
