@@ -5,6 +5,19 @@ internal data SessionLimits { idle_gap: TimeSpan, longest_span: TimeSpan?, most_
 // `first` is its first item's position in the source.
 internal data OpenSession<T> { first: Int, items: List<T>, start: Int, end: Int }
 
+// An open session's place among those that will close. No two have the same `first`, so that tells
+// apart those with one deadline.
+internal data DuePlace { deadline: Int, first: Int }
+
+DuePlace is Ordered
+
+// A closed session's place among those to be given. `closed_at` is the clock when it closed, and
+// `rank` is its first item's position in the source. A full session has its last item's instead, so
+// that it comes after any session that this item's time closed.
+internal data ClosedPlace { closed_at: Int, rank: Int }
+
+ClosedPlace is Ordered
+
 // The sessions that haven't been given yet. None of its methods can fail, so a pause never finds it
 // halfway through a change.
 //
@@ -19,13 +32,13 @@ internal data SessionTable<K: Key + Copy + Owned, T> {
   // The largest that `open` has been since it last gave back its spare room.
   most_open: Size = 0,
 
-  // Each open session's key, by its deadline and then its `first`, so that moving the clock only
-  // visits the sessions that it closes.
-  due: SortedMap<(Int, Int), K> = SortedMap.new(),
+  // Each open session's key, soonest first, so that moving the clock only visits the sessions that
+  // it closes.
+  due: SortedMap<DuePlace, K> = SortedMap.new(),
 
-  // The closed sessions, in the order in which they're to be given: by the clock when they closed,
-  // and then by their `first`. No item is read until it's empty, but the time may be given.
-  closed: SortedMap<(Int, Int), Session<K, T>> = SortedMap.new(),
+  // The closed sessions, in the order in which they're to be given. No item is read until it's
+  // empty, but the time may be given.
+  closed: SortedMap<ClosedPlace, Session<K, T>> = SortedMap.new(),
 
   // The list version's state after the same steps, which is never built.
   model: ProofOnly<Visits<K, T>> = proof_only(Visits {}),
@@ -41,6 +54,10 @@ fn SessionLimits.idle_after<T>(self, session: OpenSession<T>) -> Int {
 fn SessionLimits.deadline<T>(self, session: OpenSession<T>) -> Int {
   span = @longest_span else return @idle_after(session)
   min(@idle_after(session), session.start.saturating_add(span))
+}
+
+fn SessionLimits.due_place<T>(self, session: OpenSession<T>) -> DuePlace {
+  DuePlace { deadline: @deadline(session), first: session.first }
 }
 
 fn OpenSession.close<T, K>(take self, take key: K, reason: CloseReason) -> Session<K, T> {
@@ -69,7 +86,7 @@ fn SessionTable.close_due(edit self, has_ended: Bool) {
 
   spec earlier = @closed.entries()
   proof if was_ready { @closed.is_ascending_when_valid() }
-  while @due.first() is some(soonest) and (has_ended or soonest.key.0 < @clock) {
+  while @due.first() is some(soonest) and (has_ended or soonest.key.deadline < @clock) {
     // They close in the order of their deadlines, and `closed` puts them in that of their items.
     invariant if was_ready { @is_closing(has_ended, earlier) }
     decreases @open.size
@@ -82,7 +99,7 @@ fn SessionTable.close_due(edit self, has_ended: Bool) {
 }
 
 fn SessionTable.close_soonest(edit self, has_ended: Bool, earlier: ProofOnly<List<Filed<K, T>>>) {
-  spec was_due = old (@due.first() is some(entry) and (has_ended or entry.key.0 < @clock))
+  spec was_due = old (@due.first() is some(entry) and (has_ended or entry.key.deadline < @clock))
 
   claim if was_due and old @is_closing(has_ended, earlier) { @is_closing(has_ended, earlier) }
   claim @open.size < old @open.size
@@ -91,7 +108,8 @@ fn SessionTable.close_soonest(edit self, has_ended: Bool, earlier: ProofOnly<Lis
   session = @remove_open(soonest.value)
   is_idle = @clock > @limits.idle_after(session)
   reason: CloseReason = if has_ended { :source_ended } else if is_idle { :idle } else { :too_long }
-  _ = @closed.put((@clock, session.first), session.close(take soonest.value, reason))
+  place = ClosedPlace { closed_at: @clock, rank: session.first }
+  _ = @closed.put(place, session.close(take soonest.value, reason))
 }
 
 fn SessionTable.remove_open(edit self, key: K) -> OpenSession<T> {
@@ -118,22 +136,25 @@ fn SessionTable.add(edit self, take key: K, take item: T) {
   @model = proof_only(@model.after_item(@limits, key, item))
   fresh = OpenSession<T> { first: @item_count, items: [], start: @clock, end: @clock }
   edit session = @open.get_or_insert(key, fresh)
-  if not session.items.is_empty() { _ = @due.remove((@limits.deadline(session), session.first)) }
+  if not session.items.is_empty() { _ = @due.remove(@limits.due_place(session)) }
   session.items.push(item)
   session.end = @clock
 
   if @limits.most_items is some(most) and session.items.size == most {
-    // It goes by its last item, to come after any session that this item's time closed.
     full = @remove_open(key).close(key, :full)
-    spec last = sorted.Entry { key: (@clock, @item_count), value: full }
-    _ = @closed.put((@clock, @item_count), full)
+    spec last = sorted.Entry {
+      key: ClosedPlace { closed_at: @clock, rank: @item_count },
+      value: full,
+    }
+
+    _ = @closed.put(ClosedPlace { closed_at: @clock, rank: @item_count }, full)
     proof if was_ready {
       goes_last(old @closed, @closed, last)
       prove identical(@model.closed, (old @model).closed + [last.value.visit(last.key)])
       prove identical(@waiting(), (old self).waiting() + [last.value.visit(last.key)])
     }
   } else {
-    _ = @due.put((@limits.deadline(session), session.first), key)
+    _ = @due.put(@limits.due_place(session), key)
   }
 
   @item_count += 1

@@ -3,15 +3,19 @@ part of lazy
 // What it means for a SessionTable to follow the list version, and the lemmas that show it does.
 
 // A closed session, with its place in `closed`.
-type Filed<K, T> = sorted.Entry<(Int, Int), Session<K, T>>
+type Filed<K, T> = sorted.Entry<ClosedPlace, Session<K, T>>
 
 spec fn OpenSession.visit<T, K>(self, key: K) -> Visit<K, T> {
   Visit { key, items: @items, start: @start, end: @end, reason: :source_ended, rank: @first }
 }
 
-spec fn Session.visit<K, T>(self, place: (Int, Int)) -> Visit<K, T> {
-  (closed_at, rank) = place
+spec fn Session.visit<K, T>(self, place: ClosedPlace) -> Visit<K, T> {
+  ClosedPlace { closed_at, rank } = place
   Visit { key: @key, items: @items, start: @start, end: @end, reason: @reason, closed_at, rank }
+}
+
+spec fn ClosedPlace.is_before(self, closed_at: Int, rank: Int) -> Bool {
+  @closed_at < closed_at or (@closed_at == closed_at and @rank < rank)
 }
 
 spec fn Visit.is_before<K, T>(self, other: Visit<K, T>) -> Bool {
@@ -29,12 +33,9 @@ internal spec fn SessionTable.given(self) -> Int { @model.closed.size - @closed.
 // `due` has one entry for each open session, and no other.
 spec fn SessionTable.is_indexed(self) -> Bool {
   @due.is_valid()
-    and (every key, session in @open {
-      @due.get((@limits.deadline(session), session.first)) == key
-    })
+    and (every key, session in @open { @due.get(@limits.due_place(session)) == key })
     and every entry in @due.entries() {
-      @open.get(entry.value) is some(session)
-        and entry.key == (@limits.deadline(session), session.first)
+      @open.get(entry.value) is some(session) and entry.key == @limits.due_place(session)
     }
 }
 
@@ -99,14 +100,14 @@ internal spec fn Sessions.holds_nothing_else(self) -> Bool {
 
 // A session that's filed under the coming item's position would be given last.
 spec fn SessionTable.can_close_another(self) -> Bool {
-  every entry in @closed.entries() { entry.key < (@clock, @item_count) }
+  every entry in @closed.entries() { entry.key.is_before(@clock, @item_count) }
 }
 
 // The sessions that are about to close will be filed after these.
 spec fn SessionTable.closes_behind(self, earlier: [Filed<K, T>], has_ended: Bool) -> Bool {
   every entry in earlier {
     every visit in @model.open {
-      if visit.closes(@limits, @clock, has_ended) { entry.key.0 < @clock }
+      if visit.closes(@limits, @clock, has_ended) { entry.key.closed_at < @clock }
     }
   }
 }
@@ -127,7 +128,7 @@ spec fn SessionTable.is_closing(self, has_ended: Bool, earlier: [Filed<K, T>]) -
       } else {
         visit.closes(@limits, @clock, has_ended)
           and Int.min_value() <= visit.rank <= Int.max_value()
-          and @closed.has((@clock, visit.rank))
+          and @closed.has(ClosedPlace { closed_at: @clock, rank: visit.rank })
       }
     })
     and every entry in @closed.entries() {
@@ -144,12 +145,12 @@ proof fn SessionTable.has_closed_all(self, has_ended: Bool, earlier: [Filed<K, T
   spec after = @model.after_closing(@limits, has_ended)
 
   require @is_closing(has_ended, earlier) and earlier.strictly_sorted((a, b) => a.key < b.key)
-  require every entry in earlier { entry.key < (@clock, @model.item_count) }
-  require every entry in @due.entries() { not has_ended and entry.key.0 >= @clock }
+  require every entry in earlier { entry.key.is_before(@clock, @model.item_count) }
+  require every entry in @due.entries() { not has_ended and entry.key.deadline >= @clock }
 
   claim after.is_in_order() and @opens_only(after.open) and @opens_all(after.open)
   claim identical(@waiting(), before + after.closed[@model.closed.size..])
-  claim every entry in @closed.entries() { entry.key < (@clock, @model.item_count) }
+  claim every entry in @closed.entries() { entry.key.is_before(@clock, @model.item_count) }
 
   prove every key, session in @open { not session.visit(key).closes(@limits, @clock, has_ended) }
 
@@ -182,8 +183,8 @@ proof fn SessionTable.has_closed_all(self, has_ended: Bool, earlier: [Filed<K, T
 
 // A session that's filed after all the others is the last to be given.
 proof fn goes_last<K, T>(
-  was: SortedMap<(Int, Int), Session<K, T>>,
-  now: SortedMap<(Int, Int), Session<K, T>>,
+  was: SortedMap<ClosedPlace, Session<K, T>>,
+  now: SortedMap<ClosedPlace, Session<K, T>>,
   last: Filed<K, T>,
 ) {
   require was.is_valid()
@@ -198,9 +199,9 @@ proof fn goes_last<K, T>(
 }
 
 // Where a key's session is filed in `due`, if it has one.
-spec fn SessionTable.place_of(self, key: K) -> (Int, Int)? {
+spec fn SessionTable.place_of(self, key: K) -> DuePlace? {
   session = try @open.get(key)
-  (@limits.deadline(session), session.first)
+  @limits.due_place(session)
 }
 
 // The table differs from `was` only in this key's open session.
@@ -217,7 +218,7 @@ proof fn SessionTable.stays_indexed(self, was: SessionTable<K, T>, key: K) {
     session.first == if was.open.get(key) is some(before) { before.first } else { was.item_count }
   }
 
-  require every place: (Int, Int) {
+  require every place: DuePlace {
     identical(
       @due.value_of(place),
       if @place_of(key) == place {
