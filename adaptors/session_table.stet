@@ -134,33 +134,28 @@ fn SessionTable.add(edit self, take key: K, take item: T) {
     and identical(@model, (old @model).after_item(@limits, old key, old item))
 
   @model = proof_only(@model.after_item(@limits, key, item))
+
+  // The item joins its session. That may move the deadline, so the session leaves `due` first.
   fresh = OpenSession<T> { first: @item_count, items: [], start: @clock, end: @clock }
   edit session = @open.get_or_insert(key, fresh)
   if not session.items.is_empty() { _ = @due.remove(@limits.due_place(session)) }
   session.items.push(item)
   session.end = @clock
 
+  // The session closes if it's now full, and otherwise waits for its new deadline.
   if @limits.most_items is some(most) and session.items.size == most {
     full = @remove_open(key).close(key, :full)
-    spec last = sorted.Entry {
-      key: ClosedPlace { closed_at: @clock, rank: @item_count },
-      value: full,
-    }
-
     _ = @closed.put(ClosedPlace { closed_at: @clock, rank: @item_count }, full)
-    proof if was_ready {
-      goes_last(old @closed, @closed, last)
-      prove identical(@model.closed, (old @model).closed + [last.value.visit(last.key)])
-      prove identical(@waiting(), (old self).waiting() + [last.value.visit(last.key)])
-    }
   } else {
     _ = @due.put(@limits.due_place(session), key)
   }
 
   @item_count += 1
+
   proof if was_ready {
     @stays_indexed(old self, old key)
     @has_joined(old self, old key, old item)
+    @has_closed_if_full(old self, old key)
   }
 }
 

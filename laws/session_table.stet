@@ -249,3 +249,30 @@ proof fn SessionTable.has_joined(self, was: SessionTable<K, T>, key: K, item: T)
 
   prove after.is_in_order()
 }
+
+// If the item filled its session, the table and the model have both put that last, so they still
+// have the same sessions waiting.
+proof fn SessionTable.has_closed_if_full(self, was: SessionTable<K, T>, key: K) {
+  spec place = ClosedPlace { closed_at: was.clock, rank: was.item_count }
+
+  require was.follows_model() and @closed.is_valid()
+  require @clock == was.clock and @item_count == was.item_count + 1
+  require if @open.has(key) {
+    identical(@closed, was.closed) and identical(@model.closed, was.model.closed)
+  } else {
+    @closed.value_of(place) is some(full)
+      and sorted.gained_only(@closed.entries(), was.closed.entries(), sorted.Entry {
+        key: place,
+        value: full,
+      })
+      and identical(@model.closed, was.model.closed + [full.visit(place)])
+  }
+
+  claim @given() == was.given() and @can_close_another()
+  claim identical(@waiting(), @model.closed[@given()..])
+
+  if not @open.has(key) and @closed.value_of(place) is some(full) {
+    goes_last(was.closed, @closed, sorted.Entry { key: place, value: full })
+    prove identical(@waiting(), was.waiting() + [full.visit(place)])
+  }
+}
