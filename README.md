@@ -107,31 +107,68 @@ go back to `next`, which gives the other closed sessions before it reads any mor
   order, but never its items, start or end.
 - Sessions that had already closed come first, whatever closed them.
 
-In this loop, `sessions` is a `Sessions<Text, Line>(idle_gap: 1800)`, and your `next_line()` fails
-with NoLineYet while there's no new line. It needs `import tasks`.
+Your `next_line` fails with NoLineYet while there's no new line. This is demo/live_log.stet:
 
 ```stet
-while tasks.yield_now() {
-  // Read the time before the log, so that no line from before `now` can still be unread.
-  now = Clock.now().seconds() - allowed_delay
-  session = sessions.next(
-    // One request can read a busy log for ever, so look for a cancel before each line too.
-    () => if tasks.yield_now() { next_line() } else { fail NoLineYet {} },
-    visitor_of,
-    line => time_of(line, log_began, margin),
-  ) catch NoLineYet {
-    if tasks.is_canceled() { break }  // Lines may be unread, so the time mustn't be given.
-    quiet = sessions.next_at(now) else {
-      _ = tasks.sleep(10s)
-      continue
+// Follows a live log. Copy this into your program, and give Line the fields that you need.
+import lazy { Session, Sessions }
+import tasks
+
+pub data Line { visitor: Text, second: Int }
+pub data NoLineYet {}
+
+// A time is believed from when the log began, up to `margin` seconds ahead of the time of day.
+pub data BelievedTimes { log_began: Int, margin: Int }
+
+pub fn BelievedTimes.time_of(self, line: Line) -> Int {
+  believed_time(line.second, @log_began, Clock.now().seconds() + @margin)
+}
+
+pub fn believed_time(time: Int, earliest: Int, latest: Int) -> Int {
+  if earliest <= time <= latest { time } else { earliest }
+}
+
+// Reports each visit as it closes, until the log ends, or the task is canceled or out of time.
+pub fn follow<E>(
+  edit sessions: Sessions<Text, Line>,
+  believed: BelievedTimes,
+  allowed_delay: Int,
+  next_line: fn() -> Line? fails E | NoLineYet,
+  report: fn(Session<Text, Line>) fails E,
+) fails E {
+  while tasks.yield_now() {
+    // Read the time before the log, so that no line from before `now` can still be unread.
+    now = Clock.now().seconds() - allowed_delay
+    session = sessions.next(
+      // One request can read a busy log for ever, so look for a cancel before each line too.
+      () => if tasks.yield_now() { next_line() } else { fail NoLineYet {} },
+      line => line.visitor,
+      line => believed.time_of(line),
+    ) catch NoLineYet {
+      if tasks.is_canceled() { break }  // Lines may be unread, so the time mustn't be given.
+      quiet = sessions.next_at(now) else {
+        _ = tasks.sleep(10s)
+        continue
+      }
+
+      some(quiet)
     }
 
-    some(quiet)
+    // The visit has left `sessions`, so a cancel mustn't cut its report short.
+    visit = session else break
+    as_cleanup(() => report(visit))
   }
+}
 
-  // The visit has left `sessions`, so a cancel mustn't cut its report short.
-  visit = session else break
-  as_cleanup(() => report(visit))
+pub fn report_the_rest<E>(
+  edit sessions: Sessions<Text, Line>,
+  believed: BelievedTimes,
+  report: fn(Session<Text, Line>) fails E,
+) fails E {
+  while sessions.next(() => none, line => line.visitor, line => believed.time_of(line))
+      is some(visit) {
+    report(visit)
+  }
 }
 ```
 
@@ -148,16 +185,6 @@ mean that, so `next_line` mustn't read through an adaptor that can hold lines ba
 The loop doesn't believe a line that's from before `log_began`, or more than `margin` seconds ahead
 of the time of day. A line within the margin does move the clock, so keep that well under the gap.
 
-```stet
-fn believed(time: Int, earliest: Int, latest: Int) -> Int {
-  if earliest <= time <= latest { time } else { earliest }
-}
-
-fn time_of(line: Line, log_began: Int, margin: Int) -> Int {
-  believed(second_of(line), log_began, Clock.now().seconds() + margin)
-}
-```
-
 ### Stopping the loop
 The loop stops when the log ends, or when its task is canceled or out of time. A report that has
 begun then has up to 5 s to finish. If `next_line` has a loop of its own, as it does if it skips
@@ -166,42 +193,12 @@ lines with `next_where`, look for a cancel in there too.
 Stopping leaves the other visits in `sessions`, so make that outside the work that's canceled, such
 as before `tasks.within`. Afterwards, run the loop again to carry on, or hand in an ended source to
 get them all. Those that were still open come as `:source_ended`. Do this outside the canceled work
-too, where `report` can still wait and save:
-
-```stet
-while sessions.next(() => none, visitor_of, line => time_of(line, log_began, margin))
-    is some(visit) {
-  report(visit)
-}
-```
+too, where `report` can still wait and save. `report_the_rest` does that.
 
 ### Following two live logs
 In an Interleave, a quiet log keeps its turn, and the other's lines go unread. So merge the logs by
-time instead. This gives the earliest line that any of them has, and fails only if none has a line.
-LiveLog stands for your own type of log.
-
-```stet
-// A log, and a line that has been read from it but not passed on.
-data Feed { log: LiveLog, line: Line? = none, has_ended: Bool = false }
-
-fn earliest_line(edit feeds: [Feed], log_began: Int, margin: Int) -> Line? {
-  for edit feed in feeds {
-    if feed.line is not none or feed.has_ended { continue }
-    feed.line = feed.log.next_line() catch NoLineYet { continue }
-    feed.has_ended = feed.line is none
-  }
-
-  if feeds.all(feed => feed.line is none and feed.has_ended) { return none }
-  edit earliest = try feeds.min_by(feed => {
-    feed.line.map(line => time_of(line, log_began, margin)) else Int.max_value()
-  })
-
-  some(earliest.line.take() else fail NoLineYet {})
-}
-```
-
-With `var feeds = [Feed { log: first }, Feed { log: second }]`, the loop's `next_line()` is
-`earliest_line(edit feeds, log_began, margin)`.
+time instead. With demo/two_logs.stet and `var feeds = [Feed {}, Feed {}]`, the loop's
+`next_line` is `() => earliest_line(edit feeds, believed, number => logs[number].next_line())`.
 - When the loop is stopped, a feed may still hold a line. To get the rest of the visits, set each
   feed's `has_ended`, and hand in that same call in place of `none`.
 - The logs share one clock. A line that turns up after a later one from the other log has been

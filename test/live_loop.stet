@@ -1,7 +1,7 @@
 // Runs README.md's live loop on the real clock. A simulated one stands still while a log is busy.
 import lazy { Sessions }
 import tasks
-import ../demo/live_log { Line, NoLineYet }
+import ../demo/live_log { BelievedTimes, Line, NoLineYet }
 
 // On the log with one endless visit, a request never returns by itself.
 type Traffic = quiet | one_endless_visit | many_visits
@@ -13,8 +13,7 @@ fn follow_until_stopped(traffic: Traffic) {
   started = Clock.monotonic()
   live_log.follow(
     edit sessions,
-    began,
-    margin: 60,
+    BelievedTimes { log_began: began, margin: 60 },
     allowed_delay: 0,
     () => {
       asked = Clock.monotonic()
@@ -23,7 +22,7 @@ fn follow_until_stopped(traffic: Traffic) {
 
       // This keeps the endless visit small without a wait, where a cancel could get in.
       while Clock.monotonic() - asked < 10us {}
-      Line { visitor: "a", second: began, arrives: began }
+      Line { visitor: "a", second: began }
     },
     _ => {},
   )
@@ -40,16 +39,14 @@ fn follow_long_log() {
   var sessions = Sessions<Text, Line>(10), pulled = 0, quiet_count = 0
   live_log.follow(
     edit sessions,
-    began,
-    margin: 5,
+    BelievedTimes { log_began: began, margin: 5 },
     allowed_delay: 0,
     () => {
       if pulled == line_count { return none }
-      arrives = began + pulled
+      second = began + pulled
       line = Line {
         visitor: "{pulled / 10}",
-        second: if pulled == 5 { arrives * 1000 } else { arrives },
-        arrives,
+        second: if pulled == 5 { second * 1000 } else { second },
       }
 
       pulled += 1

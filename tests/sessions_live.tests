@@ -2,8 +2,8 @@
 import lazy { Session }
 import random
 import tasks
-import ../demo/live_log { Line, LiveLog }
-import ./live_helpers { Pause, Site, Visit, Visitor, day, gap, line_at }
+import ../demo/live_log { Line }
+import ./live_helpers { Arrival, FakeLog, Pause, Site, Visit, Visitor, day, gap, line_at, on_time }
 
 test "each of a quiet day's visits comes whole, within one wait of being over" {
   start = Clock.now().seconds()
@@ -11,13 +11,14 @@ test "each of a quiet day's visits comes whole, within one wait of being over" {
   for visitor in 0..30 {
     var second = start + rng.below(day)
     for _ in 0..4 {
-      lines.push(Line { visitor: "{visitor}", second, arrives: second + 5 })
+      lines.push(line_at("{visitor}", second))
       second += if rng.below(3) == 0 { gap } else { rng.below(gap) }
     }
   }
 
   lines.sort_by(line => line.second)
-  var log = LiveLog { lines: Deque.of(lines), closes: start + 2 * day }
+  arrivals = lines.map(line => Arrival { line, second: line.second + 5 })
+  var log = FakeLog(arrivals, closes: start + 2 * day)
   var site = Site(log_began: start - day, allowed_delay: 5), visitors = List<Text>()
   site.run_loop(
     () => log.next_line(),
@@ -35,9 +36,9 @@ test "each of a quiet day's visits comes whole, within one wait of being over" {
 // minute late.
 fn visit_sizes(allowed_delay: Int) -> List<Int> {
   start = Clock.now().seconds()
-  lines =
-    [0, gap].map(after => Line { visitor: "a", second: start - 60 + after, arrives: start + after })
-  var log = LiveLog { lines: Deque.of(lines), closes: start + day }
+  arrivals =
+    [0, gap].map(after => Arrival { line: line_at("a", start - 60 + after), second: start + after })
+  var log = FakeLog(arrivals, closes: start + day)
   var site = Site(log_began: start - day, allowed_delay: allowed_delay)
   site.visits(() => log.next_line()).map(visit => visit.items.size)
 }
@@ -49,7 +50,7 @@ test "a time that runs ahead of the log's own cuts a visit short" {
 
 test "the loop stops at its deadline on an empty queue" {
   started = Clock.monotonic()
-  var log = LiveLog { lines: Deque() }, site = Site(log_began: 0), tries = 0
+  var log = FakeLog([]), site = Site(log_began: 0), tries = 0
   _ = tasks.within(
     1s,
     () => site.run_loop(
@@ -73,10 +74,10 @@ test "whenever the loop is stopped, it's prompt, and no line that it has read is
   stop_after: Seconds,
 ) {
   began = Clock.now().seconds()
-  var log = LiveLog { lines: Deque() }, second = began
+  var log = FakeLog([]), second = began
   for (visitor, pause) in steps {
     second += pause
-    log.lines.push_back(line_at("{visitor}", second))
+    log.arrivals.push_back(on_time(line_at("{visitor}", second)))
   }
 
   var site = Site(began, idle_gap: 3), reported = 0
@@ -98,7 +99,7 @@ test "whenever the loop is stopped, it's prompt, and no line that it has read is
 
   expect limit <= Clock.monotonic() - started <= limit + 2s
   reported += site.rest().sum(visit => visit.items.size)
-  expect reported == steps.size - log.lines.size
+  expect reported == steps.size - log.arrivals.size
 }
 
 type Stop = deadline | cancel
@@ -113,7 +114,7 @@ fn stop(how: Stop, limit: Duration, work: fn()) {
 test "a loop that's stopped with lines unread can carry on, and splits no visit" {
   began = Clock.now().seconds() - day
   lines = List.filled_by(5, number => line_at("a", began + number))
-  var log = LiveLog { lines: Deque.of(lines) }, site = Site(began)
+  var log = FakeLog(lines.map(on_time)), site = Site(began)
   var visits = List<Visit>()
   how = each(Stop.all)
   for _ in 0..2 {
@@ -136,7 +137,7 @@ test "a loop that's stopped with lines unread can carry on, and splits no visit"
 test "the visits that are open at the deadline come afterwards, as if the log had ended" {
   now = Clock.now().seconds()
   lines = [line_at("b", now - 2), line_at("a", now - 1), line_at("b", now)]
-  var log = LiveLog { lines: Deque.of(lines) }, site = Site(log_began: now - day)
+  var log = FakeLog(lines.map(on_time)), site = Site(log_began: now - day)
   stop(:deadline, 1s, () => { expect site.visits(() => log.next_line()).is_empty() })
   expect site.rest() == [
     Visit {

@@ -1,10 +1,11 @@
 // Times that can't be believed: what they do to Sessions, and README.md's way to deal with them.
 import lazy { Session, Sessions }
-import ../demo/live_log { Line, LiveLog, believed, earliest_line }
+import ../demo/live_log { believed_time }
 import ./live_helpers {
-  Pause, Site, Visit, Visitor, day, feed_of, gap, line_at, margin, visits_of_whole_log,
+  Arrival, FakeLog, MergedLogs, Pause, Site, Visit, Visitor, day, gap, line_at, margin, on_time,
+  visits_of_whole_log,
 }
-import ./session_helpers { gives, gives_at, read_live_log, sessions_of, time_of }
+import ./session_helpers { gives, gives_at, key_of, read_live_log, sessions_of, time_of }
 
 test "after a wildly future time, no later session goes idle or gets too long" {
   expect sessions_of("a0 b9000 a1 a500", Sessions(10, longest_span: 15)) == [
@@ -22,7 +23,7 @@ test "an item whose time isn't believed can count as happening at the clock" {
 }
 
 // Only times from 0 to 1000 are believed.
-fn wary_time_of(item: Text) -> Int { believed(time_of(item), 0, 1000) }
+fn wary_time_of(item: Text) -> Int { believed_time(time_of(item), 0, 1000) }
 
 test "a first item whose time isn't believed happens at the earliest time that would be" {
   var log = read_live_log(Sessions(10))
@@ -41,9 +42,9 @@ test "a later item whose time isn't believed happens at the clock" {
 
 test "a line that's stamped in milliseconds doesn't silence the loop" {
   start = Clock.now().seconds()
-  var lines = List.filled_by(20, hour => line_at("a", start + hour * 3600))
-  lines[5].second *= 1000
-  var log = LiveLog { lines: Deque.of(lines), closes: start + day }
+  var arrivals = List.filled_by(20, hour => on_time(line_at("a", start + hour * 3600)))
+  arrivals[5].line.second *= 1000
+  var log = FakeLog(arrivals, closes: start + day)
   var site = Site(log_began: start - day)
   expect site.visits(() => log.next_line()).count(visit => visit.reason == :idle) == 20
 }
@@ -51,13 +52,14 @@ test "a line that's stamped in milliseconds doesn't silence the loop" {
 test "a line is believed up to the margin, and no further" {
   began = Clock.now().seconds()
   ahead = each(margin, margin + 1)
-  visits = visits_of([Line { ..line_at("a", began), second: began + ahead }], began, reading: 0s)
+  early = Arrival { line: line_at("a", began + ahead), second: began }
+  visits = visits_of([early], began, reading: 0s)
   expect visits.map(visit => visit.start - began) == [if ahead == margin { margin } else { 0 }]
 }
 
 // The visits of a log that began at `began`. Each try at reading a line takes `reading`.
-fn visits_of(lines: [Line], began: Int, reading: Duration) -> List<Visit> {
-  var log = LiveLog { lines: Deque.of(lines), closes: began + (lines.size + 1) * 2 * gap }
+fn visits_of(arrivals: [Arrival], began: Int, reading: Duration) -> List<Visit> {
+  var log = FakeLog(arrivals, closes: began + (arrivals.size + 1) * 2 * gap)
   var site = Site(began)
   site.visits(() => {
     _ = Timer.sleep(reading)
@@ -70,16 +72,17 @@ test "wild times, wherever they come, change nobody else's visits and give none 
   steps: List<(Visitor, Pause, Int?)>,
 ) {
   began = Clock.now().seconds()
-  var lines = List<Line>(), second = began
+  var arrivals = List<Arrival>(), second = began
   for (visitor, pause, stamp) in steps {
     if stamp is some(time) and began <= time <= began + 365 * day { continue }  // It isn't wild.
     second += pause * gap / 3
-    line = line_at(if stamp is none { "{visitor}" } else { "x" }, second)
-    lines.push(Line { ..line, second: stamp else second })
+    line = line_at(if stamp is none { "{visitor}" } else { "x" }, stamp else second)
+    arrivals.push(Arrival { line, second })
   }
 
   // A slow reader stays in one request while the time of day moves far on.
-  visits = visits_of(lines, began, reading: each(0s, 10m))
+  visits = visits_of(arrivals, began, reading: each(0s, 10m))
+  lines = arrivals.map(arrival => arrival.line)
   expect visits.sum(visit => visit.items.size) == lines.size
   for visit in visits {
     expect visit.reason == :idle and began <= visit.start <= visit.end <= Clock.now().seconds()
@@ -91,8 +94,10 @@ test "wild times, wherever they come, change nobody else's visits and give none 
 }
 
 test "a wildly future line doesn't hold its log back behind the other" {
-  wild = Line { ..line_at("a", 0), second: 1_800_000_000_000 }
-  var feeds = [feed_of([wild, line_at("a", 2)]), feed_of([line_at("b", 1), line_at("b", 3)])]
-  lines = lazy.collect(() => earliest_line(edit feeds, 0, 0), limit: 4)
-  expect lines.map(line => line.arrives) == [0, 1, 2, 3]
+  wild = line_at("a", 1_800_000_000_000)
+  first = FakeLog([Arrival { line: wild, second: 0 }, on_time(line_at("a", 2))])
+  second = FakeLog([on_time(line_at("b", 1)), on_time(line_at("b", 3))])
+  var merged = MergedLogs([first, second], log_began: 0)
+  expect lazy.collect(() => merged.next_line(), limit: 4)
+    == [wild, line_at("b", 1), line_at("a", 2), line_at("b", 3)]
 }
