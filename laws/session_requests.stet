@@ -91,6 +91,7 @@ pub spec fn Follower.is_between(self) -> Bool {
 // The follower is a later state of `before`, and no session that had closed by then has changed.
 pub spec fn Follower.follows(self, before: Follower) -> Bool {
   @tape.follows(before.tape)
+    and @tape.ends >= before.tape.ends
     and @sessions.table.limits == before.sessions.table.limits
     and before.expected().closed.is_prefix_of(@expected().closed)
 }
