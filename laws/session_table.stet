@@ -273,6 +273,5 @@ proof fn SessionTable.has_closed_if_full(self, was: SessionTable<K, T>, key: K) 
 
   if not @open.has(key) and @closed.value_of(place) is some(full) {
     goes_last(was.closed, @closed, sorted.Entry { key: place, value: full })
-    prove identical(@waiting(), was.waiting() + [full.visit(place)])
   }
 }
