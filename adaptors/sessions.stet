@@ -60,8 +60,7 @@ pub fn Sessions.next<K, T, E>(
       waiting.is_timed = true
     }
 
-    // The item only leaves the intake once both functions have answered, so a failure can't lose
-    // it.
+    // The item stays in the intake until both functions have answered, so no failure loses it.
     key = key_of(waiting.item)
     placed = @intake.waiting.take() else panic("the item is still waiting")
     @table.add(key, take placed.item)
@@ -84,5 +83,7 @@ pub fn Sessions.next_at(edit self, time: Int) -> Session<K, T>? {
     @table.move_clock(time)
   }
 
+  // Most times close nothing, and this is quicker than trying to take a session.
+  if @table.closed.is_empty() { return none }
   @table.take_closed()
 }
